@@ -1,0 +1,58 @@
+// The phone's letter keys, and how far apart they are.
+
+// A column is half a key wide, since each row starts half a key to the right of the one above.
+pub table Key | row: u8 | column: u8 {
+  q           | 0       | 0
+  w           | 0       | 2
+  e           | 0       | 4
+  r           | 0       | 6
+  t           | 0       | 8
+  y           | 0       | 10
+  u           | 0       | 12
+  i           | 0       | 14
+  o           | 0       | 16
+  p           | 0       | 18
+  a           | 1       | 1
+  s           | 1       | 3
+  d           | 1       | 5
+  f           | 1       | 7
+  g           | 1       | 9
+  h           | 1       | 11
+  j           | 1       | 13
+  k           | 1       | 15
+  l           | 1       | 17
+  z           | 2       | 2
+  x           | 2       | 4
+  c           | 2       | 6
+  v           | 2       | 8
+  b           | 2       | 10
+  n           | 2       | 12
+  m           | 2       | 14
+}
+
+// A word or a misspelling, as the keys that type it.
+pub type Spelling = List<Key>
+
+// The fewest hops from one key to another, where each hop is to a key that touches.
+pub fn distance(from: Key, to: Key) -> Int {
+  claim 0 <= result <= 9
+  claim (result == 0) == (from == to)
+
+  rows = (Int(from.row) - to.row).abs()
+  columns = (Int(from.column) - to.column).abs()
+
+  // A hop to another row also moves one column, and a hop along a row moves two.
+  rows + max(0, columns - rows) / 2
+}
+
+// The keys for the small letters in `text`. Anything else has no key, and is left out.
+pub fn spell(text: Str) -> Spelling {
+  var spelling = List<Key>()
+  for letter in text.chars {
+    if Key.from_name("{letter}") is some(found) { spelling.push(found) }
+  }
+
+  spelling
+}
+
+pub fn written(spelling: [Key]) -> Text { spelling.map(letter => letter.name).join("") }
