@@ -1,0 +1,38 @@
+import ./keys { spell, written }
+
+fn spell_all(text: Str) -> List<Spelling> { text.words().list().map(word => spell(word)) }
+
+const tiny = spell_all("cake lorry sorry story storm worry")
+
+fn ranking(typed: Str, history: Str = "") -> Text {
+  shortlist(spell(typed), spell_all(history), tiny)
+    .map(shown => "{written(shown.word)} {shown.cost}")
+    .join(", ")
+}
+
+expect ranking("xorry") == "sorry 1, worry 2, lorry 5, story 6, storm 9"
+
+// A is next to both S and W, so the history decides, and then the dictionary's order.
+expect ranking("aorry", "worry sorry").starts_with("worry 1, sorry 1")
+expect ranking("aorry", "cake sorry worry").starts_with("sorry 1, worry 1")
+expect ranking("aorry", "cake worry").starts_with("worry 1, sorry 1")
+expect ranking("orry").starts_with("lorry 2, sorry 2, worry 2")
+
+// The history never makes up for a higher cost.
+expect ranking("xorry", "worry").starts_with("sorry 1")
+
+expect wins_outright(spell("xorry"), spell("sorry"), tiny)
+expect not wins_outright(spell("aorry"), spell("sorry"), tiny)
+expect not wins_outright(spell("soggy"), spell("soggy"), tiny)
+expect shortlist(spell("a"), [], []).is_empty()
+
+test "the correction is the one that a plain reading of the rules gives" (
+  typed: List<Key>,
+  used: List<u8>,
+) {
+  history = used.map(at => tiny[at % tiny.size])
+  lowest = tiny.map(word => nearness.cost(typed, word)).min()
+  tied = tiny.filter(word => nearness.cost(typed, word) == lowest)
+  expected = history.first_where(word => tied.has(word)) else tied[0]
+  expect shortlist(typed, history, tiny)[0].word == expected
+}
