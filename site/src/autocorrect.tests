@@ -1,11 +1,9 @@
-import ./keys { spell, written }
+import ./keys { spell, spell_words, written }
 
-fn spell_all(text: Str) -> List<Spelling> { text.words().list().map(word => spell(word)) }
-
-const tiny = spell_all("cake lorry sorry story storm worry")
+const tiny = spell_words("cake lorry sorry story storm worry")
 
 fn ranking(typed: Str, history: Str = "") -> Text {
-  shortlist(spell(typed), spell_all(history), tiny)
+  shortlist(spell(typed), spell_words(history), tiny)
     .map(shown => "{written(shown.word)} {shown.cost}")
     .join(", ")
 }

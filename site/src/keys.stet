@@ -56,3 +56,7 @@ pub fn spell(text: Str) -> Spelling {
 }
 
 pub fn written(spelling: [Key]) -> Text { spelling.map(letter => letter.name).join("") }
+
+pub fn spell_words(text: Str) -> List<Spelling> { text.words().list().map(word => spell(word)) }
+
+pub fn sentence(words: [Spelling]) -> Text { words.map(word => written(word)).join(" ") }
