@@ -1,0 +1,44 @@
+// Which keys are dead. A key can only die here, and only if the apology stays possible.
+import ./keys { Key, Spelling }
+import ./misspellings { find_rescue, is_rescue }
+
+pub type Keyboard {
+  pub readonly needed: List<Spelling>,
+  pub readonly dead: List<Key> = [],
+  // Once a key has died, this holds a winning misspelling for each needed word.
+  pub readonly rescues: List<Spelling> = [],
+}
+  claim @rescues.size == if @dead.is_empty() { 0 } else { @needed.size }
+  claim every at in 0..@rescues.size { is_rescue(@rescues[at], @needed[at], @dead) }
+
+pub fn Keyboard.new(take needed: List<Spelling>) -> Keyboard { Keyboard { needed } }
+
+// Returns false if the key is already dead, or can't be spared.
+fn Keyboard.kill(edit self, victim: Key) -> Bool {
+  claim @needed == old @needed
+  claim if result { @dead == old @dead + [victim] } else { identical(self, old self) }
+
+  if @dead.has(victim) { return false }
+  dead = @dead + [victim]
+  var rescues = List<Spelling>()
+  for at, word in @needed {
+    if @rescues.get(at) is some(known) and not known.has(victim) {
+      rescues.push(known)
+    } else {
+      rescues.push(find_rescue(word, dead) else return false)
+    }
+  }
+
+  (@dead, @rescues) = (dead, rescues)
+  true
+}
+
+// Kills the first `count` of the victims that can be spared, or fewer if there aren't that many.
+pub fn Keyboard.crack(edit self, victims: [Key], count: Size) {
+  claim @needed == old @needed
+
+  var killed = 0
+  for victim in victims {
+    if killed < count and @kill(victim) { killed += 1 }
+  }
+}

@@ -1,0 +1,34 @@
+import ./autocorrect
+import ./dictionary
+import ./keys { spell, spell_words, written }
+
+fn cracked(needed: Str, victims: Str, count: Size = 26) -> Keyboard {
+  var keyboard = Keyboard(spell_words(needed))
+  keyboard.crack(spell(victims), count)
+  keyboard
+}
+
+expect written(cracked("sorry", "ssory", count: 2).dead) == "so"
+expect written(cracked("sorry", "s").rescues[0]) == "dorry"
+
+test "the last key that can reach a word is spared, and the next victim dies in its place" {
+  keyboard = cracked("a", "aqwszm")
+  expect written(keyboard.dead) == "aqwsm"
+  expect written(keyboard.rescues[0]) == "z"
+}
+
+test "a key is spared if a later word could only tie without it" {
+  // "aye" is as near to "age" as it is to "ate".
+  expect cracked("sorry ate", "t").dead.is_empty()
+  expect written(cracked("sorry that", "t").dead) == "t"
+}
+
+test "whatever dies, the phone turns each rescue into its word" (victims: List<Key>) {
+  var keyboard = Keyboard(spell_words("sorry i ate"))
+  keyboard.crack(victims, 26)
+  for at, typed in keyboard.rescues {
+    ranking = autocorrect.shortlist(typed, spell_words("worry are hi"), dictionary.words)
+    expect ranking[0].word == keyboard.needed[at] and ranking[0].cost < ranking[1].cost
+    expect not typed.any(pressed => keyboard.dead.has(pressed))
+  }
+}

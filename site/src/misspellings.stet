@@ -1,0 +1,55 @@
+// The search for a way to get a word out of a keyboard that has dead keys.
+import ./autocorrect { is_outright_win, wins_outright }
+import ./dictionary
+import ./keys { Key, Spelling, distance }
+import ./nearness { missing_cost }
+
+// The search stays near the word, so that what it finds is something a person could find too.
+const max_guesses = 40
+const max_reach = 2
+
+type Guess { typed: Spelling, cost: Int }
+
+// The likeliest ways to type `word` without the dead keys, with the closest first.
+fn guesses(word: [Key], dead: [Key]) -> List<Spelling> {
+  var kept: List<Guess> = [Guess { typed: [], cost: 0 }]
+  for meant in word {
+    kept = kept.flat_map(guess => continuations(guess, meant, dead)).sorted_by(guess => guess.cost)
+    kept.truncate(max_guesses)
+  }
+
+  kept.map(guess => guess.typed)
+}
+
+// A guess can go on by skipping the next letter, or by pressing a working key at or near it.
+fn continuations(guess: Guess, meant: Key, dead: [Key]) -> List<Guess> {
+  in_reach = Key.all.filter(near => not dead.has(near) and distance(near, meant) <= max_reach)
+  presses = in_reach.map(near => Guess {
+    typed: guess.typed + [near],
+    cost: guess.cost + distance(near, meant),
+  })
+
+  presses + [Guess { ..guess, cost: guess.cost + missing_cost }]
+}
+
+// A rescue is a misspelling that can be typed on the working keys, and that wins outright.
+pub spec fn is_rescue(typed: Spelling, word: Spelling, dead: [Key]) -> Bool {
+  typed != word
+    and not typed.is_empty()
+    and (every pressed in typed { not dead.has(pressed) })
+    and is_outright_win(typed, word, dictionary.words)
+}
+
+pub fn can_type(typed: [Key], dead: [Key]) -> Bool {
+  not typed.is_empty() and typed.all(pressed => not dead.has(pressed))
+}
+
+pub fn find_rescue(word: Spelling, dead: [Key]) -> Spelling? {
+  claim if result is some(typed) { is_rescue(typed, word, dead) }
+
+  guesses(word, dead).first_where(
+    typed => typed != word
+      and can_type(typed, dead)
+      and wins_outright(typed, word, dictionary.words)
+  )
+}
