@@ -1,0 +1,9 @@
+import ./dictionary
+
+test "every apology is fifteen built-in words" {
+  story = story_of(each(Contact.all))
+  expect story.needed().size == 15
+  expect (story.needed() + story.history).filter(word => not dictionary.words.has(word)) == []
+}
+
+expect cake.start_of(0) == 0 and cake.start_of(2) == 10
