@@ -24,6 +24,15 @@ pub fn Story.start_of(self, index: Size) -> Int {
   @exchanges[..index].sum(exchange => exchange.meant.size)
 }
 
+// Which exchange the needed word at `position` belongs to, or none if that's past the end.
+pub fn Story.exchange_at(self, position: Int) -> Size? {
+  for index in 0..@exchanges.size {
+    if position < @start_of(index + 1) { return index }
+  }
+
+  none
+}
+
 pub table story_of(contact: Contact) -> Story {
   :sam    => cake
   :mom    => party
@@ -160,12 +169,12 @@ const toast = Story {
 
 const anniversary = Story {
   scene: "You worked through your anniversary dinner. Your phone took the stairs without you.",
-  history: spell_words("pork lust moan pig"),
+  history: spell_words("pork lust moan sinner"),
   exchanges: [
     Exchange {
       prompt: "The waiter brought me a pity dessert.",
       deaths: 8,
-      meant: spell_words("i forgot our big date"),
+      meant: spell_words("i forgot our dinner date"),
       thanks: "At least you didn’t blame the traffic.",
     },
     Exchange {

@@ -13,35 +13,35 @@ chant charge chase chat check cheer chest child chin choice chore city clap clas
 clip clock close cloth cloud club clue coal coast coat code coin cold color comb come cone cook cool
 cope copy cord core cork cost cot couch could count cover cozy crack crash crate crew cried cross
 crowd cry cup cure curl cut dad daily dam damp dare dark dart dash data date dawn day days deal debt
-deck deed deep den dent desk detail dew dial dice did diet dig dime dine dire dirt dirty dish dive
-do dock doctor does doll dome done door dose doses dot doubt down doze drag drain drank draw dream
-dress drew drill drink drip drive drone drop drove drum dry dude due dug dune dusk dust duty dye
-each ear early earn earth ease east easy eat eaten edge eight either elbow elf else email empty end
-enjoy enough enter era error even evening ever every ex excuse exit eye eyes face fact fad fade fail
-faint fair faith fall false fame family fan far fare farm fast fat fate father fault faulty favor
-fax fed fee feed feel feet fell felt fence fern ferry few field file fill film fin find fine fir
-fire firm first fist fit five fix flag flame flat flaw fled flew flip float floor flow flower fly
-foam foe fog fold folk fond font food foot for forget forgive forgot fork form fort forty forward
-found four frail free fresh friend fright from front frost frown fuel full fun fund funny fuse fuss
-gag gain gale game gap garden gate gave gaze gear gel gem get giant gift gig girl give given glad
-glance glass glove glow glue gnome go goal going gold golf gone good got gown grab grade grain grand
-grant grass grate gray great green greet grew grid grill grin grip groan groom ground group grove
-grow grown guard guess guest guilt gust gut guy gym had hail hair half hall halt hand handy hang
-happen happy hard hardy harp has hat have hay he head heal heap hear heard heart heat heavy heel
-held hello help hem her herd here hero hey hi hid hide high hike hill him hint hip hippy hire his
-hiss hit hive hold hole home honest hood hook hooked hoop hop hope horn hose hoses host hotel hour
-house hover how huge hum hung hunt hurry hurt hush hut i ice icy idea idle if ill in inch ink inn
-into iron is it itch item its ivy jab jar jaw jet jig job jog join joke joy jug jump jury just keel
-keen keep keg kept key keys kick kid kin kind king kit kite knee knew knit knock knot know lab lack
-lad lady lag laid lake lame lamp land lane lap large lash last late later laugh law lawn lay lead
-leaf leak lean leap learn lease least leave led left leg lend lent less let letter lid lie lied life
-lift light like liked limp line link lint lip list listen lit little live load loan lock locked
-lodge loft log lone long look looked loom loop looped loose lord lore lorry lose loses loss lost lot
-loud love loved low luck lucky lump lung lush mad made magic maid mail main make male mall man mane
-many map march mark mask mass mast mat match mate math matter may maybe maze me mean means meant
-meet melt memo men mend menu mess messed messy met might mild mile mill mime mind mine minute miss
-missed mist mistake misted mix moat mock mode model moist mold mom money month mood moon moor mop
-mope more morning moss most mother motor mouth move movie mow much muck mud mug mulch music must
+deck deed deep den dent desk detail dew dial dice did diet dig dime dine diner dire dirt dirty dish
+dive do dock doctor does doll dome done door dose doses dot doubt down doze drag drain drank draw
+dream dress drew drill drink drip drive drone drop drove drum dry dude due dug dune dusk dust duty
+dye each ear early earn earth ease east easy eat eaten edge eight either elbow elf else email empty
+end enjoy enough enter era error even evening ever every ex excuse exit eye eyes face fact fad fade
+fail faint fair faith fall false fame family fan far fare farm fast fat fate father fault faulty
+favor fax fed fee feed feel feet fell felt fence fern ferry few field file fill film fin find fine
+fir fire firm first fist fit five fix flag flame flat flaw fled flew flip float floor flow flower
+fly foam foe fog fold folk fond font food foot for forget forgive forgot fork form fort forty
+forward found four frail free fresh friend fright from front frost frown fuel full fun fund funny
+fuse fuss gag gain gale game gap garden gate gave gaze gear gel gem get giant gift gig girl give
+given glad glance glass glove glow glue gnome go goal going gold golf gone good got gown grab grade
+grain grand grant grass grate gray great green greet grew grid grill grin grip groan groom ground
+group grove grow grown guard guess guest guilt gust gut guy gym had hail hair half hall halt hand
+handy hang happen happy hard hardy harp has hat have hay he head heal heap hear heard heart heat
+heavy heel held hello help hem her herd here hero hey hi hid hide high hike hill him hint hip hippy
+hire his hiss hit hive hold hole home honest hood hook hooked hoop hop hope horn hose hoses host
+hotel hour house hover how huge hum hung hunt hurry hurt hush hut i ice icy idea idle if ill in inch
+ink inn into iron is it itch item its ivy jab jar jaw jet jig job jog join joke joy jug jump jury
+just keel keen keep keg kept key keys kick kid kin kind king kit kite knee knew knit knock knot know
+lab lack lad lady lag laid lake lame lamp land lane lap large lash last late later laugh law lawn
+lay lead leaf leak lean leap learn lease least leave led left leg lend lent less let letter lid lie
+lied life lift light like liked limp line link lint lip list listen lit little live load loan lock
+locked lodge loft log lone long look looked loom loop looped loose lord lore lorry lose loses loss
+lost lot loud love loved low luck lucky lump lung lush mad made magic maid mail main make male mall
+man mane many map march mark mask mass mast mat match mate math matter may maybe maze me mean means
+meant meet melt memo men mend menu mess messed messy met might mild mile mill mime mind mine minute
+miss missed mist mistake misted mix moat mock mode model moist mold mom money month mood moon moor
+mop mope more morning moss most mother motor mouth move movie mow much muck mud mug mulch music must
 mute my myself nab nail name nap near neat neck need neither net never new news next nice night nil
 nine nip no nod noise noises none noon nope nor north nose noses not note notes nothing now numb nun
 nurse oak oar odd ode of off offer office often oh oil okay old on once one ones only onto oops open
@@ -75,7 +75,7 @@ tub tube tug tune turn twice twig twin twist two type typo typos uncle under und
 upset urge urn us use used van vase vast vat vent verb very vest vet via view visit voice vote vow
 wad wade wag wage wail wait wake walk wall wand want ward warm warn warp was wash waste watch water
 wave wax way we weak wear web wedding weed week weep well went wept were west wet what wheel when
-where which while whip white who whole why wide wig wild will wilt win wind window wing wipe wire
-wise wish wit with wok woke woman won wood wool word wordy wore work world worn worry worse worth
-would wove wow wrap wreck write wrong wrote yap yard yarn yeah year yell yes yet you young your
-yours youth zap zero zest zip zone zoo zoom
+where which while whip white who whole why wide wig wild will wilt win wind window wing winner wipe
+wire wise wish wit with wok woke woman won wood wool word wordy wore work world worn worry worse
+worth would wove wow wrap wreck write wrong wrote yap yard yarn yeah year yell yes yet you young
+your yours youth zap zero zest zip zone zoo zoom

@@ -1,0 +1,125 @@
+// One attempt at an apology, played a word at a time.
+import random
+
+import ./autocorrect { Candidate, shortlist }
+import ./dictionary
+import ./keyboard { Keyboard }
+import ./keys { Spelling }
+import ./misspellings { can_type }
+import ./stories { Story }
+
+pub const full_battery = 5
+pub const peek_drain = 1
+pub const hint_drain = 2
+
+pub type Battery = Int where 0 <= it <= full_battery
+
+// A peek shows what some keystrokes would become, and a hint gives away a winning misspelling.
+pub type Move = send(Spelling) | peek(Spelling) | hint
+
+// What the phone made of some keystrokes. The ranking has the correction first.
+pub data Reading { meant: Spelling, typed: Spelling, ranking: List<Candidate> }
+  where ranking.size > 0
+
+pub fn Reading.sent(self) -> Spelling { @ranking[0].word }
+
+pub fn Reading.is_right(self) -> Bool { @sent() == @meant }
+
+pub type Conversation {
+  pub readonly story: Story,
+  pub readonly keyboard: Keyboard,
+  pub readonly history: List<Spelling>,
+  pub readonly sent: List<Reading> = [],
+  pub readonly battery: Battery = full_battery,
+  // These two are about the next word, and start over when it's sent.
+  pub readonly peeks: List<Reading> = [],
+  pub readonly hint: Spelling? = none,
+  luck: random.Rng,
+}
+
+// The seed decides which keys die.
+pub fn Conversation.new(story: Story, seed: Int) -> Conversation {
+  var conversation = Conversation {
+    story,
+    keyboard: Keyboard(story.needed()),
+    history: story.history,
+    luck: random.new(seed),
+  }
+
+  conversation.spread_crack()
+  conversation
+}
+
+// The word that you're trying to say, or none once the apology is over.
+pub fn Conversation.next_word(self) -> Spelling? { @keyboard.needed.get(@sent.size) }
+
+pub fn Conversation.allows(self, move: Move) -> Bool {
+  meant = @next_word() else return false
+  match move {
+    :send(typed) => can_type(typed, @keyboard.dead)
+    :peek(typed) =>
+      can_type(typed, @keyboard.dead) and @battery >= peek_drain and @peek_at(typed) is none
+    :hint => not can_type(meant, @keyboard.dead) and @battery >= hint_drain and @hint is none
+  }
+}
+
+// The peek that has already been paid for at these keystrokes, if there is one.
+pub fn Conversation.peek_at(self, typed: Spelling) -> Reading? {
+  @peeks.first_where(peek => peek.typed == typed)
+}
+
+pub fn Conversation.play(edit self, move: Move) {
+  spec is_allowed = old @allows(move)
+  claim is_allowed or identical(self, old self)
+
+  // Nothing is ever unsent.
+  claim @sent.size >= old @sent.size and @sent[..old @sent.size] == old @sent
+
+  // The correction goes out whether or not it's right, and depends only on the keystrokes and
+  // the history. No other move sends a word or changes the history.
+  claim match move {
+    :send(typed) if is_allowed => @sent.size == old @sent.size + 1
+      and @sent[old @sent.size].ranking == shortlist(typed, old @history, dictionary.words)
+      and @history == [@sent[old @sent.size].sent()] + old @history
+    else => @sent == old @sent and @history == old @history
+  }
+
+  if not @allows(move) { return }
+  match move {
+    :send(typed) => @send(typed)
+    :peek(typed) => {
+      @battery -= peek_drain
+      @peeks.push(@read(typed))
+    }
+    :hint => {
+      @battery -= hint_drain
+      @hint = @keyboard.rescues.get(@sent.size)
+    }
+  }
+}
+
+fn Conversation.read(self, typed: Spelling) -> Reading {
+  Reading {
+    meant: @keyboard.needed[@sent.size],
+    typed,
+    ranking: shortlist(typed, @history, dictionary.words),
+  }
+}
+
+fn Conversation.send(edit self, typed: Spelling) {
+  reading = @read(typed)
+  @history.insert(0, reading.sent())
+  @sent.push(reading)
+  (@peeks, @hint) = ([], none)
+  @spread_crack()
+}
+
+// Keys die as each message begins. The more that it needs a letter, the likelier that is to go.
+fn Conversation.spread_crack(edit self) {
+  index = @story.exchange_at(@sent.size) else return
+  if @story.start_of(index) != @sent.size { return }
+  exchange = @story.exchanges[index]
+  var victims = exchange.meant.flat_map(word => word)
+  @luck.shuffle(edit victims)
+  @keyboard.crack(victims, exchange.deaths)
+}
