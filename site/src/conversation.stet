@@ -4,7 +4,7 @@ import random
 import ./autocorrect { Candidate, shortlist }
 import ./dictionary
 import ./keyboard { Keyboard }
-import ./keys { Spelling }
+import ./keys { Key, Spelling }
 import ./misspellings { can_type }
 import ./stories { Story }
 
@@ -30,6 +30,8 @@ pub type Conversation {
   pub readonly keyboard: Keyboard,
   pub readonly history: List<Spelling>,
   pub readonly sent: List<Reading> = [],
+  // The keys that died as each message began.
+  pub readonly casualties: List<List<Key>> = [],
   pub readonly battery: Battery = full_battery,
   // These two are about the next word, and start over when it's sent.
   pub readonly peeks: List<Reading> = [],
@@ -121,5 +123,7 @@ fn Conversation.spread_crack(edit self) {
   exchange = @story.exchanges[index]
   var victims = exchange.meant.flat_map(word => word)
   @luck.shuffle(edit victims)
+  already_dead = @keyboard.dead.size
   @keyboard.crack(victims, exchange.deaths)
+  @casualties.push(@keyboard.dead[already_dead..])
 }

@@ -1,0 +1,77 @@
+// A conversation as it reads on the screen.
+import ./conversation { Conversation, Reading }
+import ./dictionary { Tone }
+import ./keys { Key }
+import ./replies
+import ./stories { Contact }
+import ./temper
+
+pub type Bubble = theirs(Text) | mine(List<Reading>) | notice(Text)
+
+// A message appears once its last word has been corrected.
+pub fn bubbles(contact: Contact, conversation: Conversation) -> List<Bubble> {
+  story = conversation.story
+  var thread: List<Bubble> = [:notice(story.scene)]
+  var tones_heard = List<Tone>()
+  for index, exchange in story.exchanges {
+    thread.push(:theirs(exchange.prompt))
+    lost = conversation.casualties[index]
+    if not lost.is_empty() { thread.push(:notice(obituary(lost))) }
+
+    end = story.start_of(index + 1)
+    if conversation.sent.size < end { return thread }
+    message = conversation.sent[story.start_of(index)..end]
+    thread.push(:mine(message))
+    thread.push(:theirs(complaint(contact, message, edit tones_heard) else exchange.thanks))
+  }
+
+  ending = temper.ending(conversation.sent)
+  thread.push(:theirs(replies.farewell(contact, ending)))
+  if ending == :blocked {
+    thread.push(:notice("{contact.title} has blocked this number."))
+  }
+
+  thread
+}
+
+// The words that have been corrected so far in the message that's being typed.
+pub fn unfinished_message(conversation: Conversation) -> List<Reading> {
+  index = conversation.story.exchange_at(conversation.sent.size) else return []
+  conversation.sent[conversation.story.start_of(index)..]
+}
+
+fn obituary(lost: [Key]) -> Text {
+  var names = lost.map(dead => dead.name.upper_ascii())
+  last = names.pop() else panic("no key died")
+  if names.is_empty() {
+    "Your {last} key died."
+  } else {
+    "Your {names.join(", ")} and {last} keys died."
+  }
+}
+
+// They pick on the worst word in a message, if any is wrong.
+fn complaint(contact: Contact, message: [Reading], edit tones_heard: List<Tone>) -> Text? {
+  worst = try message.max_by(temper.change)
+  if worst.is_right() { return none }
+  tone = dictionary.tone_of(worst.sent())
+  retort = match tones_heard.count(heard => heard == tone) {
+    0 => replies.retort(contact, tone)
+    1 => replies.weary_retorts(contact).0
+    else => replies.weary_retorts(contact).1
+  }
+
+  tones_heard.push(tone)
+  retort.replace("*", keys.written(worst.sent()))
+}
+
+// The conversation as plain text, to paste to a friend.
+pub fn as_text(contact: Contact, conversation: Conversation) -> Text {
+  lines = bubbles(contact, conversation).map(bubble => match bubble {
+    :theirs(text) => "{contact.title}: {text}"
+    :mine(message) => "Me: {keys.sentence(message.map(reading => reading.sent()))}"
+    :notice(text) => "({text})"
+  })
+
+  lines.join("\n")
+}
