@@ -1,0 +1,22 @@
+.composer { padding: 8px 12px; border-top: 1px solid var(--border); background: var(--note) }
+p { margin: 0 }
+
+.script { font: 1.25rem/1.6 var(--font-heading) }
+.done { opacity: 0.45 }
+.current { padding: 1px 6px 2px; border-radius: 7px; background: var(--highlight); font-weight: 700 }
+:not(.done) > .lost { color: var(--destructive); text-decoration: underline dotted 2px; text-underline-offset: 3px }
+
+.draft {
+  margin-top: 6px;
+  padding: 6px 14px;
+  border: 1px solid var(--border);
+  border-radius: 18px;
+  outline: none;
+  background: var(--screen);
+  font-size: 1rem;
+}
+
+.typed { padding-right: 1px; border-right: 2px solid var(--blue); font-weight: 700; animation: blink 1.1s steps(1) infinite }
+.nudge { margin-left: 3px; color: var(--muted-foreground); font-size: 0.85rem; font-style: italic }
+
+@keyframes blink { 50% { border-color: transparent } }

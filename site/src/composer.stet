@@ -1,0 +1,46 @@
+// What you mean to say, and what you've typed of it.
+import ./game
+import ./keys { Key, written }
+import ./thread { Words }
+import ./transcript
+
+pub view Composer(meant: [Key]) {
+  <div class="composer">
+    <Script/>
+    <div
+      class="draft"
+      id="draft"
+      role="group"
+      aria-label="Your message"
+      tabindex="-1"
+      on.keydown.enter={game.send()}
+    >
+      <Words message={transcript.unfinished_message(game.chat)}/>
+      <span class="typed">{written(game.typed)}</span>
+      if game.typed.is_empty() { <span class="nudge">{nudge(meant)}</span> }
+    </div>
+  </div>
+}
+
+fn nudge(meant: [Key]) -> Text {
+  is_broken = meant.any(letter => game.chat.keyboard.dead.has(letter))
+  "{if is_broken { "misspell" } else { "type" }} “{written(meant)}”"
+}
+
+// The message that you're aiming for, with its dead letters marked.
+view Script() {
+  index = game.chat.story.exchange_at(game.chat.sent.size) else return
+  done = transcript.unfinished_message(game.chat).size
+
+  <p class="eyebrow">"You mean to say · {index + 1} of {game.chat.story.exchanges.size}"</p>
+  <p class="script">
+    for at, word in game.chat.story.exchanges[index].meant key at {
+      <span class.done={at < done} class.current={at == done}>
+        for place, letter in word key place {
+          <span class.lost={game.chat.keyboard.dead.has(letter)}>{letter.name}</span>
+        }
+      </span>
+      " "
+    }
+  </p>
+}

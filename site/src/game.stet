@@ -1,0 +1,27 @@
+// The page's state.
+import ./conversation { Conversation }
+import ./keys { Key, Spelling }
+import ./stories { Contact, story_of }
+
+// The longest built-in word has eight letters, so nothing useful is longer than this.
+const max_typed = 12
+
+pub var contact = Contact.sam
+pub var chat = Conversation(story_of(:sam), 2)
+
+// The keystrokes that the phone hasn't corrected yet.
+pub var typed: Spelling = []
+
+pub live is_over = @chat.next_word() is none
+
+pub fn press(letter: Key) {
+  if @is_over or @chat.keyboard.dead.has(letter) or @typed.size >= max_typed { return }
+  @typed.push(letter)
+}
+
+pub fn erase() { _ = @typed.pop() }
+
+pub fn send() {
+  @chat.play(:send(@typed))
+  @typed = []
+}

@@ -1,0 +1,67 @@
+// The keys on the screen, and the real ones that work them.
+import icons { Icon }
+
+import ./game
+import ./keys { Key }
+
+// The key that was just pressed, which lights up or, if it's dead, rattles.
+var struck: Key? = none
+
+action strike(letter: Key) {
+  restart if running
+
+  game.press(letter)
+  @struck = letter
+  await sleep(200ms)
+  @struck = none
+}
+
+pub fn hear(event: KeyEvent) {
+  if event.ctrl or event.meta or event.alt or game.is_over { return }
+  match event.key {
+    "Backspace" => game.erase()
+    // With nothing to send, Space is left to press whichever button has the focus.
+    " " if not game.typed.is_empty() => game.send()
+    else => strike(Key.from_name(event.key.lower_ascii()) else return)
+  }
+
+  event.prevent_default()
+
+  // Otherwise Enter or a second Space would press the last button that was clicked.
+  Window.focus("draft")
+}
+
+pub view Keypad() {
+  <div class="keypad" role="group" aria-label="Keyboard">
+    for letter in Key.all {
+      <LetterKey letter={letter}/>
+    }
+    <button class="plain key tool erase" aria-label="Backspace" on.click={game.erase()}>
+      <Icon name={icons.delete}/>
+    </button>
+    <button
+      class="plain key space"
+      class.ready={not game.typed.is_empty()}
+      aria-label="Space"
+      on.click={game.send()}
+    >
+      if game.typed.is_empty() { "space" } else { "space · no going back" }
+    </button>
+  </div>
+}
+
+view LetterKey(letter: Key) {
+  is_dead = game.chat.keyboard.dead.has(letter)
+
+  <button
+    class="plain key"
+    class.dead={is_dead}
+    class.struck={@struck == letter}
+    style.grid-row="{letter.row + 1}"
+    style.grid-column="{letter.column + 1} / span 2"
+    aria-label={if is_dead { "{letter.name}, dead" } else { letter.name }}
+    on.click={strike(letter)}
+  >
+    {letter.name}
+  </button>
+}

@@ -1,0 +1,20 @@
+import ./composer { Composer }
+import ./game
+import ./keypad { Keypad }
+import ./thread { Thread }
+
+pub view Phone() {
+  <section class="phone" aria-label="Your phone">
+    <header>
+      <hgroup>
+        <h2>{game.contact.title}</h2>
+        <p>{game.contact.relation}</p>
+      </hgroup>
+    </header>
+    <Thread/>
+    if game.chat.next_word() is some(meant) {
+      <Composer meant={meant}/>
+      <Keypad/>
+    }
+  </section>
+}

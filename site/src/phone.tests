@@ -1,0 +1,59 @@
+import test_tabs { css, open_tab, wait }
+
+import ./playing { key_in }
+
+with test_tabs
+
+test "the first screen shows what to say, and which of its letters are dead" {
+  tab = open_tab("/")
+  expect tab.texts(css(".script")) == ["sorry i ate your cake"]
+  expect tab.texts(css(".script .current")) == ["sorry"]
+  expect tab.texts(css(".script .lost")) == ["s", "i", "e", "e"]
+  expect tab.texts(css(".key.dead")) == ["e", "i", "s"]
+}
+
+test "a dead key types nothing, on the screen or on a real keyboard" {
+  tab = open_tab("/")
+  tab.click("s, dead")
+  tab.click("x")
+  key_in(tab, "sore")
+  expect tab.texts(css(".typed")) == ["xor"]
+}
+
+test "Backspace takes back keystrokes, but never a correction" {
+  tab = open_tab("/")
+  key_in(tab, "aorry op")
+  tab.click("Backspace")
+  expect tab.texts(css(".draft")) == ["worry o"]
+  for _ in 0..3 { tab.press("backspace") }
+  expect tab.texts(css(".draft")) == ["worry misspell “i”"]
+  expect tab.texts(css(".draft .typo")) == ["worry"]
+}
+
+test "Space or Enter sends one word, however often it's pressed" {
+  tab = open_tab("/")
+  tab.click("x")
+  key_in(tab, "orry  o")
+  for _ in 0..2 { tab.press("enter") }
+  tab.click("Space")
+  expect tab.texts(css(".draft")) == ["sorry i misspell “ate”"]
+}
+
+test "the browser's own shortcuts type nothing, and a held key stops at twelve letters" {
+  tab = open_tab("/")
+  tab.press("ctrl+b")
+  key_in(tab, "a".repeat(15))
+  expect tab.texts(css(".typed")) == ["aaaaaaaaaaaa"]
+}
+
+test "a message with a wrong word is sent anyway, and then another key dies" {
+  tab = open_tab("/")
+  key_in(tab, "aorry o atw your cakw ")
+  expect tab.texts(css(".mine")) == ["worry i ate your cake"]
+  expect tab.count(css(".typing")) == 1
+  wait(2s)
+  expect tab.texts(css(".theirs"))[1..]
+    == ["“worry”? Are you typing with your mouth full?", "It had my NAME on it."]
+  expect tab.count(css(".typing")) == 0
+  expect tab.texts(css(".key.dead")) == ["e", "u", "i", "s"]
+}
