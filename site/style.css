@@ -24,6 +24,20 @@ html, body { background: var(--paper) }
   text-underline-offset: 0.14em;
 }
 
+.panel {
+  display: flex;
+  flex-direction: column;
+  gap: 8px;
+  padding: 16px 20px;
+  border-radius: 16px;
+  background: var(--panel);
+  box-shadow: 0 1px 3px #3a200a22;
+}
+
+.panel :is(h2, p) { margin: 0 }
+.panel h2 { font-size: 1.35rem; letter-spacing: 0 }
+.panel .eyebrow + h2 { margin-top: -6px }
+
 .eyebrow {
   color: var(--muted-foreground);
   font: 700 0.68rem/1.4 var(--font-sans);

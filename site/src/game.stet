@@ -1,5 +1,5 @@
 // The page's state.
-import ./conversation { Conversation }
+import ./conversation { Conversation, Reading }
 import ./keys { Key, Spelling }
 import ./stories { Contact, story_of }
 
@@ -13,6 +13,9 @@ pub var chat = Conversation(story_of(:sam), 2)
 pub var typed: Spelling = []
 
 pub live is_over = @chat.next_word() is none
+
+// The correction whose runners-up are on show.
+pub live inspected: Reading? = @chat.sent.last()
 
 pub fn press(letter: Key) {
   if @is_over or @chat.keyboard.dead.has(letter) or @typed.size >= max_typed { return }

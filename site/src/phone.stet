@@ -1,6 +1,7 @@
 import ./composer { Composer }
 import ./game
 import ./keypad { Keypad }
+import ./ranking { Suggestions }
 import ./thread { Thread }
 
 pub view Phone() {
@@ -14,6 +15,7 @@ pub view Phone() {
     <Thread/>
     if game.chat.next_word() is some(meant) {
       <Composer meant={meant}/>
+      <Suggestions/>
       <Keypad/>
     }
   </section>

@@ -1,0 +1,33 @@
+import test_tabs { css, open_tab }
+
+import ./playing { key_in }
+
+with test_tabs
+
+test "the runners-up are shown with their costs, and the reasons for them" {
+  tab = open_tab("/")
+  key_in(tab, "xorry ")
+  expect tab.texts(css(".suggestion")) == ["sorry 1", "worry 2", "curry 3"]
+  expect tab.texts(css(".ranking h2")) == ["“xorry” became sorry"]
+  expect tab.texts(css(".ranking td"))[..6]
+    == ["sorry meant", "x for s (1)", "1", "worry", "x for w (2)", "2"]
+  expect tab.count(css(".reasons")) == 5
+  expect tab.texts(css(".verdict")) == ["“sorry” won outright, by 1."]
+}
+
+test "a tie says how it was settled" {
+  tab = open_tab("/")
+  key_in(tab, "orry ")
+  expect tab.texts(css(".suggestion")) == ["worry 2", "lorry 2", "prey 2"]
+  expect tab.texts(css(".reasons"))[0] == "missing w (2)"
+  expect tab.is_visible("A tie. It went to “worry”, which you’d used most recently.")
+  key_in(tab, "wa ")
+  expect tab.is_visible("A tie between words you hadn’t used. “as” comes first in the alphabet.")
+}
+
+test "the word that was meant is priced even when it's nowhere near" {
+  tab = open_tab("/")
+  key_in(tab, "o ")
+  expect tab.texts(css(".ranking td"))[15..]
+    == ["sorry meant", "missing s (2) + missing r (2) + missing r (2) + missing y (2)", "8"]
+}

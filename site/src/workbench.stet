@@ -1,0 +1,29 @@
+// The panels beside the phone, which show how its autocorrect thinks.
+import ./game
+import ./nearness { extra_cost, missing_cost }
+import ./ranking { Ranking }
+
+pub view Workbench() {
+  <div class="workbench">
+    if game.inspected is some(reading) {
+      <Ranking reading={reading}/>
+    } else {
+      <section class="panel"><Instructions/></section>
+    }
+  </div>
+}
+
+pub view Instructions() {
+  <p class="eyebrow">"How to play"</p>
+  <h2>"Make the right mistakes"</h2>
+  <p>
+    "Some keys are dead, so type something close and press space. "
+    "The phone swaps it for the built-in word that costs least, and sends that, right or wrong."
+  </p>
+  <ul class="prices">
+    <li><b>"1"</b> " for each key you’re off by"</li>
+    <li><b>{missing_cost}</b> " for a missing letter"</li>
+    <li><b>{extra_cost}</b> " for an extra letter"</li>
+  </ul>
+  <p>"A tie goes to the word you used most recently, and then to the alphabet."</p>
+}
