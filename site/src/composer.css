@@ -6,6 +6,9 @@ p { margin: 0 }
 .current { padding: 1px 6px 2px; border-radius: 7px; background: var(--highlight); font-weight: 700 }
 :not(.done) > .lost { color: var(--destructive); text-decoration: underline dotted 2px; text-underline-offset: 3px }
 
+.lookalikes { color: var(--muted-foreground); font-size: 0.8rem }
+.lookalikes b { color: var(--foreground); font-weight: 600 }
+
 .draft {
   margin-top: 6px;
   padding: 6px 14px;

@@ -1,12 +1,24 @@
 // What you mean to say, and what you've typed of it.
 import ./game
-import ./keys { Key, written }
+import ./keys { Spelling, written }
+import ./misspellings
 import ./thread { Words }
 import ./transcript
 
-pub view Composer(meant: [Key]) {
+pub view Composer(meant: Spelling) {
+  live lookalikes = misspellings.lookalikes(meant, game.dead).map(word => written(word))
+
   <div class="composer">
     <Script/>
+    <p class="lookalikes">
+      if not @lookalikes.is_empty() {
+        "Watch out for " <b>{@lookalikes.join(", ")}</b>
+      } else if misspellings.can_type(meant, game.dead) {
+        "All of its keys still work."
+      } else {
+        "Nothing else looks much like it."
+      }
+    </p>
     <div
       class="draft"
       id="draft"
@@ -22,9 +34,9 @@ pub view Composer(meant: [Key]) {
   </div>
 }
 
-fn nudge(meant: [Key]) -> Text {
-  is_broken = meant.any(letter => game.chat.keyboard.dead.has(letter))
-  "{if is_broken { "misspell" } else { "type" }} “{written(meant)}”"
+fn nudge(meant: Spelling) -> Text {
+  verb = if misspellings.can_type(meant, game.dead) { "type" } else { "misspell" }
+  "{verb} “{written(meant)}”"
 }
 
 // The message that you're aiming for, with its dead letters marked.
@@ -37,7 +49,7 @@ view Script() {
     for at, word in game.chat.story.exchanges[index].meant key at {
       <span class.done={at < done} class.current={at == done}>
         for place, letter in word key place {
-          <span class.lost={game.chat.keyboard.dead.has(letter)}>{letter.name}</span>
+          <span class.lost={game.dead.has(letter)}>{letter.name}</span>
         }
       </span>
       " "

@@ -12,13 +12,15 @@ pub var chat = Conversation(story_of(:sam), 2)
 // The keystrokes that the phone hasn't corrected yet.
 pub var typed: Spelling = []
 
-pub live is_over = @chat.next_word() is none
+pub live meant = @chat.next_word()
+pub live dead = @chat.keyboard.dead
+pub live is_over = @meant is none
 
 // The correction whose runners-up are on show.
 pub live inspected: Reading? = @chat.sent.last()
 
 pub fn press(letter: Key) {
-  if @is_over or @chat.keyboard.dead.has(letter) or @typed.size >= max_typed { return }
+  if @is_over or @dead.has(letter) or @typed.size >= max_typed { return }
   @typed.push(letter)
 }
 

@@ -27,8 +27,12 @@
 .key:active, .struck { translate: 0 1.5px; background: var(--highlight); box-shadow: none }
 
 .key.dead { background: #17141b; color: #ff8f87; box-shadow: none; cursor: not-allowed; rotate: -4deg }
+.key.dead.target { box-shadow: 0 0 0 2.5px #ffc526 }
 .dead:nth-child(even) { rotate: 3deg }
 .dead.struck { animation: rattle 0.1s 2 }
+
+small { position: absolute; top: 2px; right: 3px; color: inherit; font-size: 0.62rem; line-height: 1; opacity: 0.7 }
+.key:has(.touching) { background: var(--highlight) }
 
 .tool { background: color-mix(in srgb, var(--key) 45%, var(--tray)); font-size: 0.85rem }
 .erase { grid-area: 3 / 17 / auto / span 4; font-size: 1.1rem }

@@ -2,10 +2,18 @@
 import icons { Icon }
 
 import ./game
-import ./keys { Key }
+import ./keys { Key, distance }
+import ./nearness { missing_cost }
 
 // The key that was just pressed, which lights up or, if it's dead, rattles.
 var struck: Key? = none
+
+// The letter to aim for next. The keys round it show their distances if it's dead.
+live target: Key? = if game.meant is some(meant) {
+  nearness.next_letter(game.typed, meant)
+} else {
+  none
+}
 
 action strike(letter: Key) {
   restart if running
@@ -51,11 +59,12 @@ pub view Keypad() {
 }
 
 view LetterKey(letter: Key) {
-  is_dead = game.chat.keyboard.dead.has(letter)
+  is_dead = game.dead.has(letter)
 
   <button
     class="plain key"
     class.dead={is_dead}
+    class.target={@target == letter}
     class.struck={@struck == letter}
     style.grid-row="{letter.row + 1}"
     style.grid-column="{letter.column + 1} / span 2"
@@ -63,5 +72,11 @@ view LetterKey(letter: Key) {
     on.click={strike(letter)}
   >
     {letter.name}
+    if @target is some(target) and game.dead.has(target) and not is_dead {
+      hops = distance(letter, target)
+
+      // Any farther, and it's cheaper to leave the letter out.
+      if hops <= missing_cost { <small class.touching={hops == 1}>{hops}</small> }
+    }
   </button>
 }

@@ -60,3 +60,10 @@ pub fn written(spelling: [Key]) -> Text { spelling.map(letter => letter.name).jo
 pub fn spell_words(text: Str) -> List<Spelling> { text.words().list().map(word => spell(word)) }
 
 pub fn sentence(words: [Spelling]) -> Text { words.map(word => written(word)).join(" ") }
+
+pub fn without_repeats(words: [Spelling]) -> List<Spelling> {
+  var kept = List<Spelling>()
+  for word in words { kept.push_unique(word) }
+
+  kept
+}

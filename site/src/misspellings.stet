@@ -8,6 +8,9 @@ import ./nearness { missing_cost }
 const max_guesses = 40
 const max_reach = 2
 
+const likely_guesses = 6
+const max_lookalikes = 5
+
 type Guess { typed: Spelling, cost: Int }
 
 // The likeliest ways to type `word` without the dead keys, with the closest first.
@@ -52,4 +55,24 @@ pub fn find_rescue(word: Spelling, dead: [Key]) -> Spelling? {
       and can_type(typed, dead)
       and wins_outright(typed, word, dictionary.words)
   )
+}
+
+// The words that the likeliest misspellings of `word` lose to or barely beat, the worst first.
+pub fn lookalikes(word: Spelling, dead: [Key]) -> List<Spelling> {
+  if can_type(word, dead) { return [] }
+  var likely = guesses(word, dead).filter(typed => not typed.is_empty())
+  likely.truncate(likely_guesses)
+
+  var threats = List<Spelling>(), near_misses = List<Spelling>()
+  for typed in likely {
+    own_cost = nearness.cost(typed, word)
+    for rival in autocorrect.shortlist(typed, [], dictionary.words) {
+      if rival.cost <= own_cost and rival.word != word { threats.push(rival.word) }
+      if rival.cost == own_cost + 1 { near_misses.push(rival.word) }
+    }
+  }
+
+  var worst = keys.without_repeats(threats + near_misses)
+  worst.truncate(max_lookalikes)
+  worst
 }

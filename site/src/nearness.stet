@@ -90,3 +90,10 @@ pub proof fn only_exact_is_free(typed: [Key], word: [Key]) {
     only_exact_is_free(typed[..typed.size - 1], word[..word.size - 1])
   }
 }
+
+// The letter of `word` that comes after the part that `typed` most plausibly stands for.
+pub fn next_letter(typed: [Key], word: [Key]) -> Key? {
+  costs = prefix_costs(typed, word)
+  lowest = costs.min()
+  word.get(try costs.find_last_where(total => total == lowest))
+}

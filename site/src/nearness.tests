@@ -28,3 +28,9 @@ test "the steps hold every key that was typed and every letter of the word" (
 
   expect pressed == typed and meant == word
 }
+
+test "the next letter allows for slips and skipped letters" {
+  expect ["", "x", "xp", "xk", "xake"].map(
+    typed => next_letter(spell(typed), spell("cake"))?.name else "-"
+  ) == ["c", "a", "a", "e", "-"]
+}

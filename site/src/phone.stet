@@ -13,7 +13,7 @@ pub view Phone() {
       </hgroup>
     </header>
     <Thread/>
-    if game.chat.next_word() is some(meant) {
+    if game.meant is some(meant) {
       <Composer meant={meant}/>
       <Suggestions/>
       <Keypad/>

@@ -1,4 +1,5 @@
 // The panels beside the phone, which show how its autocorrect thinks.
+import ./aim { Aim }
 import ./game
 import ./nearness { extra_cost, missing_cost }
 import ./ranking { Ranking }
@@ -10,6 +11,7 @@ pub view Workbench() {
     } else {
       <section class="panel"><Instructions/></section>
     }
+    if game.meant is some(meant) { <Aim meant={meant}/> }
   </div>
 }
 

@@ -1,0 +1,36 @@
+import test_tabs { css, open_tab }
+
+import ./playing { key_in }
+
+with test_tabs
+
+test "each keystroke is priced against the word that's meant" {
+  tab = open_tab("/")
+  expect tab.texts(css(".total")) == ["= 10"]
+  key_in(tab, "qrrym")
+  expect tab.texts(css(".wanted")) == ["s", "o", "r", "r", "y", "·"]
+  expect tab.texts(css(".pressed")) == ["q", "·", "r", "r", "y", "m"]
+  expect tab.texts(css(".price")) == ["2", "2", "0", "0", "0", "3"]
+  expect tab.texts(css(".total")) == ["= 7"]
+}
+
+test "the working keys round the next letter show their distances, if it's dead" {
+  tab = open_tab("/")
+  expect tab.texts(css(".key")).filter(label => label.size == 3)
+    == ["q 2", "w 1", "r 2", "a 1", "d 1", "f 2", "z 1", "x 1", "c 2"]
+  key_in(tab, "x")
+  expect tab.count(css(".key small")) == 0
+}
+
+test "lookalikes are named for a word that has to be misspelled" {
+  tab = open_tab("/")
+  expect tab.texts(css(".lookalikes"))[0].starts_with("Watch out for worry, ")
+  key_in(tab, "xorry o atw ")
+  expect tab.texts(css(".lookalikes")) == ["All of its keys still work."]
+}
+
+test "a word that's sent moves to the front of those that win ties" {
+  tab = open_tab("/")
+  key_in(tab, "xorry kalw ")
+  expect tab.texts(css(".recent")) == ["Ties go to: kale, sorry, worry, fake, nude"]
+}
