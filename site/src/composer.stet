@@ -11,7 +11,9 @@ pub view Composer(meant: Spelling) {
   <div class="composer">
     <Script/>
     <p class="lookalikes">
-      if not @lookalikes.is_empty() {
+      if game.chat.hint is some(hint) {
+        "Type " <b>{written(hint)}</b> " and it wins outright."
+      } else if not @lookalikes.is_empty() {
         "Watch out for " <b>{@lookalikes.join(", ")}</b>
       } else if misspellings.can_type(meant, game.dead) {
         "All of its keys still work."

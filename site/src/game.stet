@@ -17,7 +17,8 @@ pub live dead = @chat.keyboard.dead
 pub live is_over = @meant is none
 
 // The correction whose runners-up are on show.
-pub live inspected: Reading? = @chat.sent.last()
+pub live inspected: Reading? = if @is_peeking { @chat.peek_at(@typed) } else { @chat.sent.last() }
+pub live is_peeking = @chat.peek_at(@typed) is not none
 
 pub fn press(letter: Key) {
   if @is_over or @dead.has(letter) or @typed.size >= max_typed { return }
@@ -30,3 +31,7 @@ pub fn send() {
   @chat.play(:send(@typed))
   @typed = []
 }
+
+pub fn peek() { @chat.play(:peek(@typed)) }
+
+pub fn ask_for_hint() { @chat.play(:hint) }

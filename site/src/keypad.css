@@ -35,6 +35,10 @@ small { position: absolute; top: 2px; right: 3px; color: inherit; font-size: 0.6
 .key:has(.touching) { background: var(--highlight) }
 
 .tool { background: color-mix(in srgb, var(--key) 45%, var(--tray)); font-size: 0.85rem }
+.tool:disabled { opacity: 0.45 }
+.drain { font-size: 0.7rem }
+.peek { grid-area: 4 / 1 / auto / span 5 }
+.hint { grid-area: 4 / 16 / auto / span 5 }
 .erase { grid-area: 3 / 17 / auto / span 4; font-size: 1.1rem }
 .space { grid-area: 4 / 6 / auto / span 10; font-size: 0.85rem }
 .space.ready { background: var(--blue); color: white }

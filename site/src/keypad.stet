@@ -1,6 +1,7 @@
 // The keys on the screen, and the real ones that work them.
 import icons { Icon }
 
+import ./conversation { hint_drain, peek_drain }
 import ./game
 import ./keys { Key, distance }
 import ./nearness { missing_cost }
@@ -28,6 +29,7 @@ pub fn hear(event: KeyEvent) {
   if event.ctrl or event.meta or event.alt or game.is_over { return }
   match event.key {
     "Backspace" => game.erase()
+    "?" => game.peek()
     // With nothing to send, Space is left to press whichever button has the focus.
     " " if not game.typed.is_empty() => game.send()
     else => strike(Key.from_name(event.key.lower_ascii()) else return)
@@ -48,12 +50,28 @@ pub view Keypad() {
       <Icon name={icons.delete}/>
     </button>
     <button
+      class="plain key tool peek"
+      aria-label="Peek"
+      disabled={not game.chat.allows(:peek(game.typed))}
+      on.click={game.peek()}
+    >
+      "Peek " <span class="drain">"−{peek_drain}%"</span>
+    </button>
+    <button
       class="plain key space"
       class.ready={not game.typed.is_empty()}
       aria-label="Space"
       on.click={game.send()}
     >
       if game.typed.is_empty() { "space" } else { "space · no going back" }
+    </button>
+    <button
+      class="plain key tool hint"
+      aria-label="Hint"
+      disabled={not game.chat.allows(:hint)}
+      on.click={game.ask_for_hint()}
+    >
+      "Hint " <span class="drain">"−{hint_drain}%"</span>
     </button>
   </div>
 }

@@ -13,11 +13,23 @@
   box-shadow: 0 0 0 2px #57505f, 0 24px 50px -18px #2a140a99;
 }
 
+.status-bar {
+  display: grid;
+  grid-template-columns: 1fr auto 1fr;
+  align-items: center;
+  padding: 7px 22px 0;
+  font-size: 0.75rem;
+  font-weight: 700;
+}
+
+.camera { width: 76px; height: 18px; border-radius: 9px; background: #1d1a22 }
+.battery { display: flex; grid-column: 3; align-items: center; justify-content: end; gap: 4px }
+
 header {
   display: flex;
   align-items: center;
   gap: 10px;
-  padding: 12px 18px 9px;
+  padding: 6px 16px 8px;
   border-bottom: 1px solid var(--border);
 }
 

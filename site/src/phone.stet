@@ -6,6 +6,7 @@ import ./thread { Thread }
 
 pub view Phone() {
   <section class="phone" aria-label="Your phone">
+    <StatusBar/>
     <header>
       <hgroup>
         <h2>{game.contact.title}</h2>
@@ -19,4 +20,20 @@ pub view Phone() {
       <Keypad/>
     }
   </section>
+}
+
+view StatusBar() {
+  <div class="status-bar">
+    // Every word takes you a minute.
+    <span>"11:{40 + game.chat.sent.size} PM"</span>
+    <span class="camera"></span>
+    <span class="battery">
+      "{game.chat.battery}%"
+      <svg viewBox="0 0 26 12" width="24" role="img" aria-label="battery">
+        <rect x="0.5" y="0.5" width="22" height="11" rx="3" fill="none" stroke="currentColor"/>
+        <rect x="23.5" y="4" width="2" height="4" rx="1" fill="currentColor"/>
+        <rect x="2" y="2" width={game.chat.battery} height="8" rx="1" fill="#e5382c"/>
+      </svg>
+    </span>
+  </div>
 }

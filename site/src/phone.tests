@@ -57,3 +57,33 @@ test "a message with a wrong word is sent anyway, and then another key dies" {
   expect tab.count(css(".typing")) == 0
   expect tab.texts(css(".key.dead")) == ["e", "u", "i", "s"]
 }
+
+test "a peek shows the correction for 1%, and sends nothing" {
+  tab = open_tab("/")
+  expect tab.is_disabled("Peek")
+  key_in(tab, "aorry??")
+  expect tab.texts(css(".ranking h2")) == ["“aorry” would become worry"]
+  expect tab.texts(css(".draft")) == ["aorry"]
+
+  // The peek goes when the typing changes, and comes back for free.
+  tab.press("backspace")
+  expect tab.count(css(".suggestion")) == 0
+  key_in(tab, "y")
+  expect tab.texts(css(".suggestion")) == ["worry 1", "sorry 1", "wordy 2"]
+  expect tab.texts(css(".battery")) == ["4%"]
+}
+
+test "a hint gives a winning typo for 2%, while the battery lasts" {
+  tab = open_tab("/")
+  tab.click("Hint")
+  expect tab.texts(css(".lookalikes")) == ["Type dorry and it wins outright."]
+  expect tab.is_disabled("Hint")
+  key_in(tab, "dorry ")
+  tab.click("Hint")
+  expect tab.texts(css(".lookalikes")) == ["Type u and it wins outright."]
+  key_in(tab, "u atw")
+  expect tab.texts(css(".draft")) == ["sorry i atw"]
+  expect tab.texts(css(".battery")) == ["1%"] and tab.is_disabled("Hint")
+  tab.click("Peek")
+  expect tab.texts(css(".battery")) == ["0%"]
+}

@@ -11,6 +11,7 @@
   white-space: nowrap;
 }
 
+.peeking { background: var(--highlight) }
 .source { overflow: hidden; font-size: 0.8rem; text-overflow: ellipsis; opacity: 0.75 }
 .suggestion { padding: 2px 7px; border-radius: 7px }
 .suggestion b { font-size: 0.75rem }

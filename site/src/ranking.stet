@@ -10,9 +10,11 @@ import ./nearness { Step }
 const suggestion_count = 3
 
 pub view Suggestions() {
-  <div class="suggestions" role="status">
+  <div class="suggestions" class.peeking={game.is_peeking} role="status">
     if game.inspected is some(reading) {
-      <span class="source">"“{written(reading.typed)}” →"</span>
+      <span class="source">
+        if game.is_peeking { "Peek:" } else { "“{written(reading.typed)}” →" }
+      </span>
       for place, candidate in reading.ranking[..suggestion_count] key place {
         <span
           class="suggestion"
@@ -75,8 +77,13 @@ pub view Ranking(reading: Reading) {
   live table = data_table.table(rows(reading), row => row.word, @columns)
 
   <section class="panel ranking" class.right={reading.is_right()}>
-    <p class="eyebrow">"What autocorrect did"</p>
-    <h2>"“{written(reading.typed)}” became " <em>{written(reading.sent())}</em></h2>
+    <p class="eyebrow">
+      if game.is_peeking { "Just a peek" } else { "What autocorrect did" }
+    </p>
+    <h2>
+      "“{written(reading.typed)}” {if game.is_peeking { "would become" } else { "became" }} "
+      <em>{written(reading.sent())}</em>
+    </h2>
     <p class="verdict">{verdict(reading)}</p>
     <data_table.Table table={@table} label="The nearest words" cards={false}>
       view cell(row, field) {

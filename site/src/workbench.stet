@@ -1,5 +1,6 @@
 // The panels beside the phone, which show how its autocorrect thinks.
 import ./aim { Aim }
+import ./conversation { full_battery, hint_drain, peek_drain }
 import ./game
 import ./nearness { extra_cost, missing_cost }
 import ./ranking { Ranking }
@@ -28,4 +29,9 @@ pub view Instructions() {
     <li><b>{extra_cost}</b> " for an extra letter"</li>
   </ul>
   <p>"A tie goes to the word you used most recently, and then to the alphabet."</p>
+  <p>
+    "Not sure? You have {full_battery}% battery to spare. "
+    <b>"Peek"</b> " shows what would be sent for {peek_drain}%, and "
+    <b>"Hint"</b> " gives you a winning typo for {hint_drain}%. There always is one."
+  </p>
 }
