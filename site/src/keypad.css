@@ -1,4 +1,5 @@
 .keypad {
+  position: relative;
   display: grid;
   grid-template: repeat(4, clamp(36px, 5.4dvh, 44px)) / repeat(20, minmax(0, 1fr));
   gap: 6px 4px;
@@ -26,7 +27,7 @@
 
 .key:active, .struck { translate: 0 1.5px; background: var(--highlight); box-shadow: none }
 
-.key.dead { background: #17141b; color: #ff8f87; box-shadow: none; cursor: not-allowed; rotate: -4deg }
+.key.dead { z-index: 1; background: #17141b; color: #ff8f87; box-shadow: none; cursor: not-allowed; rotate: -4deg }
 .key.dead.target { box-shadow: 0 0 0 2.5px #ffc526 }
 .dead:nth-child(even) { rotate: 3deg }
 .dead.struck { animation: rattle 0.1s 2 }

@@ -2,6 +2,7 @@
 import icons { Icon }
 
 import ./conversation { hint_drain, peek_drain }
+import ./cracks { Cracks }
 import ./game
 import ./keys { Key, distance }
 import ./nearness { missing_cost }
@@ -46,6 +47,7 @@ pub view Keypad() {
     for letter in Key.all {
       <LetterKey letter={letter}/>
     }
+    <Cracks dead={game.dead}/>
     <button class="plain key tool erase" aria-label="Backspace" on.click={game.erase()}>
       <Icon name={icons.delete}/>
     </button>

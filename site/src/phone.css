@@ -36,3 +36,13 @@ header {
 hgroup { flex: 1; display: block; margin: 0; line-height: 1.2 }
 h2 { margin: 0; font: 700 1rem var(--font-sans) }
 hgroup p { margin: 2px 0 0; font-size: 0.75rem; color: var(--muted-foreground) }
+
+.thermometer { display: flex; flex-wrap: wrap; align-items: baseline; justify-content: space-between; width: 108px }
+.tube { width: 100%; height: 7px; border-radius: 4px; background: var(--bubble) }
+
+.tube div {
+  height: 100%;
+  border-radius: inherit;
+  background: linear-gradient(90deg, #3fb572, #f2b632 45px, #e5382c 100px);
+  transition: width 0.5s;
+}

@@ -1,17 +1,23 @@
 import ./composer { Composer }
+import ./face { Face }
 import ./game
 import ./keypad { Keypad }
 import ./ranking { Suggestions }
+import ./temper
 import ./thread { Thread }
 
 pub view Phone() {
+  live degrees = temper.now(game.chat)
+
   <section class="phone" aria-label="Your phone">
     <StatusBar/>
     <header>
+      <Face contact={game.contact} degrees={@degrees}/>
       <hgroup>
         <h2>{game.contact.title}</h2>
         <p>{game.contact.relation}</p>
       </hgroup>
+      <Thermometer degrees={@degrees}/>
     </header>
     <Thread/>
     if game.meant is some(meant) {
@@ -35,5 +41,15 @@ view StatusBar() {
         <rect x="2" y="2" width={game.chat.battery} height="8" rx="1" fill="#e5382c"/>
       </svg>
     </span>
+  </div>
+}
+
+view Thermometer(degrees: Int) {
+  <div class="thermometer">
+    <span class="eyebrow">"Temper"</span>
+    <b class="degrees">"{degrees}°"</b>
+    <div class="tube">
+      <div style.width="{min(100, degrees * 100 / temper.boiling_point)}%"></div>
+    </div>
   </div>
 }

@@ -87,3 +87,19 @@ test "a hint gives a winning typo for 2%, while the battery lasts" {
   tab.click("Peek")
   expect tab.texts(css(".battery")) == ["0%"]
 }
+
+test "their temper and their face follow each word" {
+  tab = open_tab("/")
+  expect tab.texts(css(".degrees")) == ["60°"]
+  key_in(tab, "xorry ")
+  expect tab.texts(css(".degrees")) == ["56°"]
+  key_in(tab, "goat fart goat ")
+  expect tab.texts(css(".degrees")) == ["104°"]
+  expect tab.attribute(css(".phone .mouth"), "d") == "M19 35Q24 28 29 35"
+}
+
+test "the crack runs to each dead key" {
+  tab = open_tab("/")
+  expect tab.count(css(".cracks path")) == 3
+  expect tab.attribute(css(".cracks path:nth-child(2)"), "d") == "M50 15L50 26 42 29 40 45"
+}

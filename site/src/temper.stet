@@ -1,5 +1,5 @@
 // How angry they are, in degrees, and how it all ends.
-import ./conversation { Reading }
+import ./conversation { Conversation, Reading }
 import ./dictionary { Tone }
 
 // Each right word cools them by this much, and they start just hot enough to need every one.
@@ -30,6 +30,10 @@ pub fn after(sent: [Reading], needed: Size) -> Int {
   for reading in sent { degrees += change(reading) }
 
   degrees
+}
+
+pub fn now(conversation: Conversation) -> Int {
+  after(conversation.sent, conversation.keyboard.needed.size)
 }
 
 pub table Ending | title: Str                  | hearts: Int {
