@@ -1,10 +1,41 @@
+import icons { Icon }
+import site
+import widgets/dialog
+import widgets/tabs
+
+import ./contacts { Contacts }
+import ./game
 import ./keypad
 import ./phone { Phone }
-import ./workbench { Workbench }
+import ./workbench { Instructions, Workbench }
+
+const config = site.Config { base: "./" }
 
 view Page() {
   <main on.keydown={keypad.hear(event)}>
-    <Phone/>
-    <Workbench/>
+    <header>
+      <h1>"Sorry for the " <span class="typo">"Typos"</span></h1>
+      <p class="pitch">"Six people deserve an apology. Your phone has dead keys, and opinions."</p>
+      <Contacts/>
+      <Help/>
+    </header>
+    <tabs.Panel id="contacts" class="stage">
+      <Phone key={game.sitting}/>
+      <Workbench/>
+    </tabs.Panel>
   </main>
+}
+
+view Help() {
+  var is_open = false
+
+  <button class="ghost help" on.click={@is_open = true}>
+    <Icon name={icons.info}/>"How to play"
+  </button>
+  if @is_open {
+    <dialog.Dialog class="panel" aria-label="Instructions" on.close={@is_open = false}>
+      <Instructions/>
+      <button class="primary" on.click={@is_open = false}>"Got it"</button>
+    </dialog.Dialog>
+  }
 }

@@ -1,13 +1,23 @@
 // The page's state.
-import ./conversation { Conversation, Reading }
+import storage
+
+import ./conversation { Conversation, Move, Reading }
 import ./keys { Key, Spelling }
-import ./stories { Contact, story_of }
+import ./progress { Progress }
+import ./stories { Contact }
+import ./temper
 
 // The longest built-in word has eight letters, so nothing useful is longer than this.
 const max_typed = 12
 
-pub var contact = Contact.sam
-pub var chat = Conversation(story_of(:sam), 2)
+live saved = storage.slot("apologies", Progress {}, on.outside_change: catch_up())
+pub live best_endings = @saved.value.best_endings
+
+pub var contact: Contact = @saved.value.last_opened
+pub var chat: Conversation = @saved.value.resume(@contact)
+
+// This changes whenever another conversation takes the screen, so that its views can start over.
+pub var sitting = 0
 
 // The keystrokes that the phone hasn't corrected yet.
 pub var typed: Spelling = []
@@ -28,10 +38,43 @@ pub fn press(letter: Key) {
 pub fn erase() { _ = @typed.pop() }
 
 pub fn send() {
-  @chat.play(:send(@typed))
+  play(:send(@typed))
   @typed = []
 }
 
-pub fn peek() { @chat.play(:peek(@typed)) }
+pub fn peek() { play(:peek(@typed)) }
 
-pub fn ask_for_hint() { @chat.play(:hint) }
+pub fn ask_for_hint() { play(:hint) }
+
+fn play(move: Move) {
+  if not @chat.allows(move) { return }
+  @chat.play(move)
+
+  recipient = @contact
+  ending = if @is_over { some(temper.ending(@chat.sent)) } else { none }
+  @saved.change(it => {
+    it.record_move(recipient, move)
+    if ending is some(reached) { it.record_ending(recipient, reached) }
+  })
+}
+
+pub fn open(recipient: Contact) {
+  if recipient == @contact { return }
+  @saved.change(it => it.last_opened = recipient)
+  @contact = recipient
+  show(@saved.value.resume(recipient))
+}
+
+// Another tab has saved something, which may or may not be about this conversation.
+fn catch_up() {
+  latest = @saved.value.resume(@contact)
+  is_same =
+    latest.keyboard.dead == @dead and latest.sent == @chat.sent and latest.battery == @chat.battery
+  if not is_same { show(latest) }
+}
+
+fn show(conversation: Conversation) {
+  @chat = conversation
+  @typed = []
+  @sitting += 1
+}

@@ -36,6 +36,7 @@ pub fn now(conversation: Conversation) -> Int {
   after(conversation.sent, conversation.keyboard.needed.size)
 }
 
+// The endings go from best to worst.
 pub table Ending | title: Str                  | hearts: Int {
   forgiven       | "Forgiven"                  | 3
   thawing        | "Mostly forgiven"           | 2
