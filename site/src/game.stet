@@ -26,8 +26,17 @@ pub live meant = @chat.next_word()
 pub live dead = @chat.keyboard.dead
 pub live is_over = @meant is none
 
+// The position of the sent word that was picked from the damage report, if any.
+var reviewed: Size? = none
+pub live inspected_at: Int = if @reviewed is some(at) { at } else { @chat.sent.size - 1 }
+
 // The correction whose runners-up are on show.
-pub live inspected: Reading? = if @is_peeking { @chat.peek_at(@typed) } else { @chat.sent.last() }
+pub live inspected: Reading? = if @is_peeking {
+  @chat.peek_at(@typed)
+} else {
+  @chat.sent.get(@inspected_at)
+}
+
 pub live is_peeking = @chat.peek_at(@typed) is not none
 
 pub fn press(letter: Key) {
@@ -45,6 +54,8 @@ pub fn send() {
 pub fn peek() { play(:peek(@typed)) }
 
 pub fn ask_for_hint() { play(:hint) }
+
+pub fn review(at: Size) { @reviewed = at }
 
 fn play(move: Move) {
   if not @chat.allows(move) { return }
@@ -76,5 +87,6 @@ fn catch_up() {
 fn show(conversation: Conversation) {
   @chat = conversation
   @typed = []
+  @reviewed = none
   @sitting += 1
 }

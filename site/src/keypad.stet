@@ -39,7 +39,7 @@ pub fn hear(event: KeyEvent) {
   event.prevent_default()
 
   // Otherwise Enter or a second Space would press the last button that was clicked.
-  Window.focus("draft")
+  if not game.is_over { Window.focus("draft") }
 }
 
 pub view Keypad() {

@@ -20,7 +20,7 @@
 
 em { color: var(--destructive); font-style: normal }
 .right em { color: var(--success) }
-.verdict { font-size: 0.88rem }
+.verdict, .hindsight { font-size: 0.88rem }
 .reasons { color: var(--muted-foreground); font-size: 0.8rem; white-space: normal }
 
 .ranking :global(td), .ranking :global(th) { height: auto; padding-block: 4px }

@@ -68,6 +68,13 @@ fn verdict(reading: Reading) -> Text {
   }
 }
 
+table verb(is_peek: Bool, is_unchanged: Bool) -> Str {
+  true  | true  => "would stay"
+  true  | false => "would become"
+  false | true  => "stayed"
+  false | false => "became"
+}
+
 pub view Ranking(reading: Reading) {
   live columns = [
     data_table.column("word", "Word", sortable: false),
@@ -81,7 +88,7 @@ pub view Ranking(reading: Reading) {
       if game.is_peeking { "Just a peek" } else { "What autocorrect did" }
     </p>
     <h2>
-      "“{written(reading.typed)}” {if game.is_peeking { "would become" } else { "became" }} "
+      "“{written(reading.typed)}” {verb(game.is_peeking, reading.typed == reading.sent())} "
       <em>{written(reading.sent())}</em>
     </h2>
     <p class="verdict">{verdict(reading)}</p>
@@ -97,5 +104,10 @@ pub view Ranking(reading: Reading) {
         }
       }
     </data_table.Table>
+    if not reading.is_right()
+        and not game.is_peeking
+        and game.chat.keyboard.rescues.get(game.inspected_at) is some(rescue) {
+      <p class="hindsight">"“{written(rescue)}” would have got you “{written(reading.meant)}”."</p>
+    }
   </section>
 }

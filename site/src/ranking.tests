@@ -31,3 +31,12 @@ test "the word that was meant is priced even when it's nowhere near" {
   expect tab.texts(css(".ranking td"))[15..]
     == ["sorry meant", "missing s (2) + missing r (2) + missing r (2) + missing y (2)", "8"]
 }
+
+test "a winning typo is shown after a wrong word is sent, but a peek doesn't give it away" {
+  tab = open_tab("/")
+  key_in(tab, "worry?")
+  expect tab.count(css(".hindsight")) == 0
+  key_in(tab, " ")
+  expect tab.texts(css(".ranking h2")) == ["“worry” stayed worry"]
+  expect tab.texts(css(".hindsight")) == ["“dorry” would have got you “sorry”."]
+}

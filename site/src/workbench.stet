@@ -4,9 +4,11 @@ import ./conversation { full_battery, hint_drain, peek_drain }
 import ./game
 import ./nearness { extra_cost, missing_cost }
 import ./ranking { Ranking }
+import ./report { Report }
 
 pub view Workbench() {
   <div class="workbench">
+    if game.is_over { <Report/> }
     if game.inspected is some(reading) {
       <Ranking reading={reading}/>
     } else {

@@ -1,0 +1,39 @@
+// How much worse you made things.
+import ./fever_chart { FeverChart }
+import ./game
+import ./keys { written }
+import ./temper
+
+pub view Report() {
+  live final = temper.now(game.chat)
+
+  <section class="panel report">
+    <p class="eyebrow">"Damage report"</p>
+    <h2>
+      if @final == 0 {
+        "You didn’t make it any worse"
+      } else {
+        "Your typos made it {@final}° worse"
+      }
+    </h2>
+    <p class="summary">
+      "{game.chat.sent.count(reading => reading.is_right())} of {game.chat.sent.size} words arrived as meant. "
+      "{game.contact.title} went from {temper.at_start(game.chat.sent.size)}° to {@final}°."
+    </p>
+    <FeverChart sent={game.chat.sent}/>
+    <p class="eyebrow">"Pick a word to see what happened"</p>
+    <div class="words">
+      for at, reading in game.chat.sent key at {
+        <button
+          class="plain"
+          class.wrong={not reading.is_right()}
+          aria-pressed={game.inspected_at == at}
+          on.click={game.review(at)}
+        >
+          if not reading.is_right() { <del>{written(reading.meant)}</del> " " }
+          {written(reading.sent())}
+        </button>
+      }
+    </div>
+  </section>
+}

@@ -1,0 +1,43 @@
+import test_tabs { css, open_tab, wait }
+
+import ./playing { clumsy, flawless, key_in }
+
+with test_tabs
+
+test "a flawless apology is forgiven" {
+  tab = open_tab("/")
+  key_in(tab, flawless)
+  wait(10s)
+  expect tab.texts(css(".report h2")) == ["You didn’t make it any worse"]
+  expect tab.texts(css(".theirs")).last() == "We’re good. I hid a second cake anyway."
+  expect tab.is_visible("Sam Forgiven") and tab.count(css(".contacts .earned")) == 3
+}
+
+test "the report shows how much worse the wrong words made it" {
+  tab = open_tab("/")
+  key_in(tab, clumsy)
+  expect tab.texts(css(".report h2")) == ["Your typos made it 30° worse"]
+  expect tab.texts(css(".summary"))
+    == ["13 of 15 words arrived as meant. Sam went from 60° to 30°."]
+  expect tab.texts(css(".words .wrong")) == ["sorry worry", "cake goat"]
+  expect tab.count(css(".contacts .earned")) == 2
+
+  // A word is 27 across, and a degree is 1 up from 110.
+  expect tab.attribute(css(".intended"), "d") == "M35 50L440 110"
+  expect tab.attribute(css(".actual"), "points")
+    == "35,50 62,42 89,46 116,50 143,54 170,40 197,44 224,48 251,52 278,56 305,60 332,64 359,68 386,72 413,76 440,80"
+  expect tab.texts(css("g.wrong text")) == ["worry", "goat"]
+}
+
+test "any word in the report can be picked, to see its runners-up" {
+  tab = open_tab("/")
+  key_in(tab, clumsy)
+  expect tab.texts(css(".ranking h2")) == ["“anothwr” became another"]
+  tab.click("sorry worry")
+  expect tab.texts(css(".ranking h2")) == ["“aorry” became worry"]
+
+  // The pick doesn't carry over to another conversation.
+  tab.click("Mom Your only mother")
+  key_in(tab, "sprry u ")
+  expect tab.texts(css(".ranking h2")) == ["“u” became i"]
+}
