@@ -2,6 +2,7 @@ import icons { Icon }
 import site
 import widgets/dialog
 import widgets/tabs
+import widgets/toasts
 
 import ./contacts { Contacts }
 import ./game
@@ -23,6 +24,7 @@ view Page() {
       <Phone key={game.sitting}/>
       <Workbench/>
     </tabs.Panel>
+    <toasts.ToastList/>
   </main>
 }
 

@@ -3,7 +3,7 @@ import storage
 
 import ./conversation { Conversation, Move, Reading }
 import ./keys { Key, Spelling }
-import ./progress { Progress }
+import ./progress { Attempt, Progress }
 import ./stories { Contact }
 import ./temper
 
@@ -74,6 +74,13 @@ pub fn open(recipient: Contact) {
   @saved.change(it => it.last_opened = recipient)
   @contact = recipient
   show(@saved.value.resume(recipient))
+}
+
+// Starts the conversation over, with the dead keys drawn afresh.
+pub fn try_again() {
+  (recipient, seed) = (@contact, u32(Random.below(1_000_000)))
+  @saved.change(it => it.attempts[recipient] = Attempt { seed })
+  show(Conversation(stories.story_of(recipient), seed))
 }
 
 // Another tab has saved something, which may or may not be about this conversation.

@@ -2,6 +2,7 @@ import ./composer { Composer }
 import ./face { Face }
 import ./game
 import ./keypad { Keypad }
+import ./outro { Outro }
 import ./ranking { Suggestions }
 import ./temper
 import ./thread { Thread }
@@ -24,6 +25,8 @@ pub view Phone() {
       <Composer meant={meant}/>
       <Suggestions/>
       <Keypad/>
+    } else {
+      <Outro/>
     }
   </section>
 }

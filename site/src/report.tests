@@ -41,3 +41,28 @@ test "any word in the report can be picked, to see its runners-up" {
   key_in(tab, "sprry u ")
   expect tab.texts(css(".ranking h2")) == ["“u” became i"]
 }
+
+test "trying again kills other keys, and keeps the best ending" {
+  tab = open_tab("/")
+  key_in(tab, clumsy)
+  tab.click("Try again")
+  dead = tab.texts(css(".key.dead"))
+  expect dead.size == 3 and dead != ["e", "i", "s"]
+  expect tab.count(css(".mine")) == 0
+  tab.reload()
+  expect tab.texts(css(".key.dead")) == dead
+  expect tab.is_visible("Sam Mostly forgiven")
+}
+
+test "extra presses at the end do nothing, and the conversation can be copied" {
+  tab = open_tab("/")
+  key_in(tab, "{clumsy} x ")
+  tab.press("enter")
+  tab.click("Copy")
+  expect (tab.copied() else "").contains(
+    "\nMe: worry i ate your goat\nSam: “goat”? The lease says no pets.\n"
+  )
+  expect tab.is_visible("Conversation copied.")
+  tab.click("Next: Mom")
+  expect tab.texts(css(".script")) == ["sorry i missed your party"]
+}
