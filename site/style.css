@@ -35,7 +35,7 @@ html, body { background: var(--paper) }
 }
 
 .panel :is(h2, p) { margin: 0 }
-.panel h2 { font-size: 1.35rem; letter-spacing: 0 }
+.panel h2 { font: 700 1.55rem/1.2 var(--font-heading); letter-spacing: 0 }
 .panel .eyebrow + h2 { margin-top: -6px }
 
 .eyebrow {

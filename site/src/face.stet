@@ -4,6 +4,7 @@ import ./temper { boiling_point }
 
 // The hair is two paths: one behind the head, and a fringe in front of it.
 type Looks {
+  backdrop: Literal,
   skin: Literal,
   hair: Literal,
   back: Literal,
@@ -14,12 +15,14 @@ type Looks {
 fn looks_of(contact: Contact) -> Looks {
   match contact {
     :sam => Looks {
+      backdrop: "#9fdcd3",
       skin: "#f6c9a4",
       hair: "#c2571f",
       back: "M10 25C6 4 42 4 38 25z",
       fringe: "M11 22 9 11l5 1 2-7 5 4 5-6 3 6 7-3-1 6 5 1-3 9-4-6H16z",
     }
     :mom => Looks {
+      backdrop: "#d5c4f5",
       skin: "#f3cdb2",
       hair: "#938c9c",
       back: "M10 30C4 18 12 10 18 9a6 6 0 1 1 12 0c6 1 14 9 8 21z",
@@ -27,12 +30,14 @@ fn looks_of(contact: Contact) -> Looks {
       has_glasses: true,
     }
     :okafor => Looks {
+      backdrop: "#ffd76e",
       skin: "#a96e48",
       hair: "#271c1c",
       back: "M11 31a18 17 0 1 1 26 0z",
       fringe: "M11 21C11 6 37 6 37 21 32 12 16 12 11 21z",
     }
     :pruitt => Looks {
+      backdrop: "#c3e29b",
       skin: "#f0bca4",
       hair: "#5d7048",
       back: "M12 16C11 1 37 1 36 16z",
@@ -40,12 +45,14 @@ fn looks_of(contact: Contact) -> Looks {
       has_glasses: true,
     }
     :priya => Looks {
+      backdrop: "#ffb3d1",
       skin: "#cf956a",
       hair: "#2a1a26",
       back: "M8 41C5 18 10 6 24 6s19 12 16 35q-16 7-32 0z",
       fringe: "M10 25C8 4 40 4 38 24Q31 19 29 13 22 19 10 25z",
     }
     :alex => Looks {
+      backdrop: "#a9d3ff",
       skin: "#e7b88c",
       hair: "#3c4a8f",
       back: "M8 32C3 0 45 0 40 32z",
@@ -63,7 +70,7 @@ pub view Face(contact: Contact, degrees: Int) {
   (corners, lip) = (31.5 + 3.5 * anger, 39.0 - 11.0 * anger)
 
   <svg class="face" viewBox="0 0 48 48" width="48" height="48" aria-hidden="true">
-    <circle cx="24" cy="24" r="24" fill="hsl({140.0 * (1.0 - anger) * (1.0 - anger)} 80% 76%)"/>
+    <circle cx="24" cy="24" r="24" fill={looks.backdrop}/>
     <path d={looks.back} fill={looks.hair}/>
     <ellipse cx="24" cy="26" rx="13.5" ry="15" fill={looks.skin}/>
     <ellipse

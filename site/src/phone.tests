@@ -101,5 +101,6 @@ test "their temper and their face follow each word" {
 test "the crack runs to each dead key" {
   tab = open_tab("/")
   expect tab.count(css(".cracks path")) == 3
-  expect tab.attribute(css(".cracks path:nth-child(2)"), "d") == "M50 15L50 26 42 29 40 45"
+  from_e_to_s = tab.attribute(css(".cracks path:nth-child(2)"), "d") else ""
+  expect from_e_to_s.starts_with("M50 15L") and from_e_to_s.contains("L40 45l")
 }

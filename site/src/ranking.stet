@@ -25,7 +25,7 @@ pub view Suggestions() {
         </span>
       }
     } else {
-      <span class="source">"Autocorrect is on. It cannot be turned off."</span>
+      <span class="source">"Type something close. Autocorrect does the rest."</span>
     }
   </div>
 }

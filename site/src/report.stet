@@ -19,6 +19,9 @@ pub view Report() {
     <p class="summary">
       "{game.chat.sent.count(reading => reading.is_right())} of {game.chat.sent.size} words arrived as meant. "
       "{game.contact.title} went from {temper.at_start(game.chat.sent.size)}° to {@final}°."
+      if @final > 0 {
+        " The dashed line down to 0° is the apology you meant to send."
+      }
     </p>
     <FeverChart sent={game.chat.sent}/>
     <p class="eyebrow">"Pick a word to see what happened"</p>

@@ -17,8 +17,9 @@ test "the report shows how much worse the wrong words made it" {
   tab = open_tab("/")
   key_in(tab, clumsy)
   expect tab.texts(css(".report h2")) == ["Your typos made it 30° worse"]
-  expect tab.texts(css(".summary"))
-    == ["13 of 15 words arrived as meant. Sam went from 60° to 30°."]
+  expect tab.texts(css(".summary")) == [
+    "13 of 15 words arrived as meant. Sam went from 60° to 30°. The dashed line down to 0° is the apology you meant to send.",
+  ]
   expect tab.texts(css(".words .wrong")) == ["sorry worry", "cake goat"]
   expect tab.count(css(".contacts .earned")) == 2
 

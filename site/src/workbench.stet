@@ -1,6 +1,7 @@
 // The panels beside the phone, which show how its autocorrect thinks.
 import ./aim { Aim }
 import ./conversation { full_battery, hint_drain, peek_drain }
+import ./dictionary
 import ./game
 import ./nearness { extra_cost, missing_cost }
 import ./ranking { Ranking }
@@ -30,7 +31,10 @@ pub view Instructions() {
     <li><b>{missing_cost}</b> " for a missing letter"</li>
     <li><b>{extra_cost}</b> " for an extra letter"</li>
   </ul>
-  <p>"A tie goes to the word you used most recently, and then to the alphabet."</p>
+  <p>
+    "A tie goes to the word you used most recently, and then to the alphabet. "
+    "You’re warned of the likeliest lookalikes, but the phone knows {dictionary.words.size.with_commas()} words."
+  </p>
   <p>
     "Not sure? You have {full_battery}% battery to spare. "
     <b>"Peek"</b> " shows what would be sent for {peek_drain}%, and "
