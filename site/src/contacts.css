@@ -23,3 +23,11 @@
 .hearts { display: inline-flex; gap: 1px; color: var(--input); font-size: 0.85em }
 .earned { color: #e5384f }
 .earned :global(svg) { fill: currentColor }
+
+/* On a narrow screen, the list is a row of faces, and only a screen reader gets the names. */
+@media (width < 1140px) {
+  .contacts { flex-direction: row; grid-column: 1 / -1; gap: 2px }
+  .contacts :global([role="tab"]) { flex: 1; flex-direction: column; gap: 1px; min-width: 0; padding: 3px }
+  .contacts :global(.face) { width: 36px; height: 36px }
+  .who { position: absolute; width: 1px; height: 1px; overflow: hidden; clip-path: inset(50%) }
+}

@@ -7,6 +7,6 @@
   pointer-events: none;
 }
 
-path { fill: none; stroke: light-dark(#17141b77, #ffffff77); stroke-width: 0.4; stroke-dasharray: 1; animation: spread 0.5s ease-in }
+path { fill: none; stroke: light-dark(#17141b77, #ffffff55); stroke-width: 0.4; stroke-dasharray: 1; animation: spread 0.5s ease-in }
 
 @keyframes spread { from { stroke-dashoffset: 1 } }

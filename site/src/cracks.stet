@@ -20,7 +20,7 @@ fn fracture(from: (Int, Int), to: (Int, Int)) -> Text {
   }
 
   path.add("L{to.0} {to.1}")
-  for _ in 0..6 {
+  for _ in 0..3 {
     path.add("l{wobble.between(-19, 19)} {wobble.between(-26, 26)}M{to.0} {to.1}")
   }
 

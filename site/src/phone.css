@@ -46,3 +46,13 @@ hgroup p { margin: 2px 0 0; font-size: 0.75rem; color: var(--muted-foreground) }
   background: linear-gradient(90deg, #3fb572, #f2b632 45px, #e5382c 100px);
   transition: width 0.5s;
 }
+
+@media (width < 1140px) {
+  .phone { height: clamp(550px, 100dvh - 116px, 860px) }
+}
+
+@media (width < 780px) {
+  .phone { border-width: 3px; border-radius: 24px; box-shadow: none }
+  .camera { display: none }
+  header { padding-block: 2px 5px }
+}
