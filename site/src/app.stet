@@ -31,7 +31,7 @@ view Page() {
 view Help() {
   var is_open = false
 
-  <button class="ghost help" on.click={@is_open = true}>
+  <button class="ghost help" on.keydown.space={keypad.keep_space(event)} on.click={@is_open = true}>
     <Icon name={icons.info}/>"How to play"
   </button>
   if @is_open {

@@ -27,6 +27,7 @@ pub view Composer(meant: Spelling) {
       role="group"
       aria-label="Your message"
       tabindex="-1"
+      on.keydown.space={event.prevent_default()}
       on.keydown.enter={game.send()}
     >
       <Words message={transcript.unfinished_message(game.chat)}/>

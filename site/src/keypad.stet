@@ -42,6 +42,10 @@ pub fn hear(event: KeyEvent) {
   if not game.is_over { Window.focus("draft") }
 }
 
+// Someone who has tabbed to a button for help expects Space to press it, and not to send their
+// word.
+pub fn keep_space(event: KeyEvent) { event.stop_propagation() }
+
 pub view Keypad() {
   <div class="keypad" role="group" aria-label="Keyboard">
     for letter in Key.all {
@@ -55,6 +59,7 @@ pub view Keypad() {
       class="plain key tool peek"
       aria-label="Peek"
       disabled={not game.chat.allows(:peek(game.typed))}
+      on.keydown.space={keep_space(event)}
       on.click={game.peek()}
     >
       "Peek " <span class="drain">"−{peek_drain}%"</span>
@@ -71,6 +76,7 @@ pub view Keypad() {
       class="plain key tool hint"
       aria-label="Hint"
       disabled={not game.chat.allows(:hint)}
+      on.keydown.space={keep_space(event)}
       on.click={game.ask_for_hint()}
     >
       "Hint " <span class="drain">"−{hint_drain}%"</span>

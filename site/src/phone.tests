@@ -1,4 +1,4 @@
-import test_tabs { css, open_tab, wait }
+import test_tabs { css, open_tab, role, wait }
 
 import ./playing { key_in }
 
@@ -103,4 +103,21 @@ test "the crack runs to each dead key" {
   expect tab.count(css(".cracks path")) == 3
   from_e_to_s = tab.attribute(css(".cracks path:nth-child(2)"), "d") else ""
   expect from_e_to_s.starts_with("M50 15L") and from_e_to_s.contains("L40 45l")
+}
+
+test "Space on Peek, Hint or How to play presses it, and doesn't send the word" {
+  tab = open_tab("/")
+  key_in(tab, "aorry")
+  for button in ["Peek", "Hint", "How to play"] { tab.press_in(role(:button, button), "space") }
+  tab.click("Got it")
+  expect tab.texts(css(".draft")) == ["aorry"]
+  expect tab.texts(css(".battery")) == ["2%"]
+}
+
+test "Space sends the word after a click on Peek" {
+  tab = open_tab("/")
+  key_in(tab, "xorry")
+  tab.click("Peek")
+  key_in(tab, " o")
+  expect tab.texts(css(".draft")) == ["sorry o"]
 }
