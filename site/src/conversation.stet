@@ -81,6 +81,7 @@ pub fn Conversation.play(edit self, move: Move) {
   // the history. No other move sends a word or changes the history.
   claim match move {
     :send(typed) if is_allowed => @sent.size == old @sent.size + 1
+      and @sent[old @sent.size].meant == old @next_word()
       and @sent[old @sent.size].ranking == shortlist(typed, old @history, dictionary.words)
       and @history == [@sent[old @sent.size].sent()] + old @history
     else => @sent == old @sent and @history == old @history
@@ -98,6 +99,17 @@ pub fn Conversation.play(edit self, move: Move) {
       @hint = @keyboard.rescues.get(@sent.size)
     }
   }
+}
+
+// However badly it has gone so far, the next word can still be typed and sent as meant.
+pub proof fn never_stuck(conversation: Conversation, word: Spelling) {
+  require conversation.next_word() == word and not conversation.keyboard.dead.is_empty()
+
+  spec rescue = conversation.keyboard.rescues[conversation.sent.size]
+  claim conversation.allows(:send(rescue))
+  claim shortlist(rescue, conversation.history, dictionary.words)[0].word == word
+
+  autocorrect.outright_win_is_chosen(rescue, word, conversation.history, dictionary.words)
 }
 
 fn Conversation.read(self, typed: Spelling) -> Reading {

@@ -2,7 +2,7 @@ import ./keys { Key, sentence, spell, spell_words, written }
 import ./stories { Contact, Exchange, story_of }
 
 // Sends the winning misspelling that the keyboard holds for the next word.
-pub fn send_rescue(edit conversation: Conversation) {
+fn send_rescue(edit conversation: Conversation) {
   conversation.play(:send(conversation.keyboard.rescues[conversation.sent.size]))
 }
 
@@ -15,7 +15,7 @@ fn short_story() -> Conversation {
   Conversation(Story { scene: "", history: spell_words("worry"), exchanges }, 1)
 }
 
-pub fn after_sending(text: Str) -> Conversation {
+fn after_sending(text: Str) -> Conversation {
   var conversation = short_story()
   for typed in spell_words(text) { conversation.play(:send(typed)) }
   conversation
