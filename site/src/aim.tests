@@ -25,7 +25,11 @@ test "the working keys round the next letter show their distances, if it's dead"
 test "lookalikes are named for a word that has to be misspelled" {
   tab = open_tab("/")
   expect tab.texts(css(".lookalikes"))[0].starts_with("Watch out for worry, ")
-  key_in(tab, "xorry o atw ")
+  key_in(tab, "xorry ")
+
+  // Y and P tie with the first three, and U and O only just beat the others.
+  expect tab.texts(css(".lookalikes")) == ["Watch out for by, my, up, us, do"]
+  key_in(tab, "o atw ")
   expect tab.texts(css(".lookalikes")) == ["All of its keys still work."]
 }
 

@@ -56,6 +56,7 @@ test "a message with a wrong word is sent anyway, and then another key dies" {
     == ["“worry”? Are you typing with your mouth full?", "It had my NAME on it."]
   expect tab.count(css(".typing")) == 0
   expect tab.texts(css(".key.dead")) == ["e", "u", "i", "s"]
+  expect tab.is_visible("You mean to say · 2 of 3")
 }
 
 test "a peek shows the correction for 1%, and sends nothing" {
@@ -71,6 +72,7 @@ test "a peek shows the correction for 1%, and sends nothing" {
   key_in(tab, "y")
   expect tab.texts(css(".suggestion")) == ["worry 1", "sorry 1", "wordy 2"]
   expect tab.texts(css(".battery")) == ["4%"]
+  expect tab.attribute(css(".battery rect:last-child"), "width") == "4"
 }
 
 test "a hint gives a winning typo for 2%, while the battery lasts" {
@@ -93,6 +95,7 @@ test "their temper and their face follow each word" {
   expect tab.texts(css(".degrees")) == ["60°"]
   key_in(tab, "xorry ")
   expect tab.texts(css(".degrees")) == ["56°"]
+  expect (tab.attribute(css(".tube div"), "style") else "").contains("56%")
   key_in(tab, "goat fart goat ")
   expect tab.texts(css(".degrees")) == ["104°"]
   expect tab.attribute(css(".phone .mouth"), "d") == "M19 35Q24 28 29 35"

@@ -8,6 +8,7 @@ test "the runners-up are shown with their costs, and the reasons for them" {
   tab = open_tab("/")
   key_in(tab, "xorry ")
   expect tab.texts(css(".suggestion")) == ["sorry 1", "worry 2", "curry 3"]
+  expect tab.texts(css(".won.meant")) == ["sorry 1"]
   expect tab.texts(css(".ranking h2")) == ["“xorry” became sorry"]
   expect tab.texts(css(".ranking td"))[..6]
     == ["sorry meant", "x for s (1)", "1", "worry", "x for w (2)", "2"]
@@ -19,6 +20,7 @@ test "a tie says how it was settled" {
   tab = open_tab("/")
   key_in(tab, "orry ")
   expect tab.texts(css(".suggestion")) == ["worry 2", "lorry 2", "prey 2"]
+  expect tab.count(css(".won.meant")) == 0
   expect tab.texts(css(".reasons"))[0] == "missing w (2)"
   expect tab.is_visible("A tie. It went to “worry”, which you’d used most recently.")
   key_in(tab, "wa ")
@@ -39,4 +41,6 @@ test "a winning typo is shown after a wrong word is sent, but a peek doesn't giv
   key_in(tab, " ")
   expect tab.texts(css(".ranking h2")) == ["“worry” stayed worry"]
   expect tab.texts(css(".hindsight")) == ["“dorry” would have got you “sorry”."]
+  key_in(tab, "a ")
+  expect tab.texts(css(".hindsight")) == ["“u” would have got you “i”."]
 }

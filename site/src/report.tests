@@ -22,6 +22,7 @@ test "the report shows how much worse the wrong words made it" {
   ]
   expect tab.texts(css(".words .wrong")) == ["sorry worry", "cake goat"]
   expect tab.count(css(".contacts .earned")) == 2
+  expect tab.texts(css(".outro h3")) == ["Mostly forgiven"]
 
   // A word is 27 across, and a degree is 1 up from 110.
   expect tab.attribute(css(".intended"), "d") == "M35 50L440 110"
@@ -66,4 +67,22 @@ test "extra presses at the end do nothing, and the conversation can be copied" {
   expect tab.is_visible("Conversation copied.")
   tab.click("Next: Mom")
   expect tab.texts(css(".script")) == ["sorry i missed your party"]
+}
+
+test "a disaster gets you blocked, and the chart stretches to hold it" {
+  tab = open_tab("/")
+  key_in(tab, "a ".repeat(15))
+  expect tab.texts(css(".outro h3")) == ["Blocked"]
+  expect tab.texts(css(".report h2")) == ["Your typos made it 180° worse"]
+  line = tab.attribute(css(".actual"), "points") else ""
+  expect line.starts_with("35,77 ") and line.ends_with(" 440,10")
+  expect tab.attribute(css("[aria-selected=true] .mouth"), "d") == "M19 35Q24 28 29 35"
+}
+
+test "a finished conversation is all there when you come back to it" {
+  tab = open_tab("/")
+  key_in(tab, flawless)
+  tab.click("Next: Mom")
+  tab.click("Sam Forgiven")
+  expect tab.count(css(".mine")) == 3 and tab.count(css(".theirs")) == 7
 }
