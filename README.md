@@ -51,6 +51,7 @@ These are only tested:
 
 - That keys do die. The search for misspellings stays near each word, so it may spare a key that it
   could have killed.
+- That the keyboard is given all of a story's words to protect.
 - That the distance between two keys is the number of hops, and that the alphabet settles the
   remaining ties.
 - The word lists, the replies, the lookalikes, the battery, which typo a hint shows, how much a wrong

@@ -84,5 +84,4 @@ pub proof fn exact_word_is_kept(word: Spelling, history: [Spelling], dictionary:
   claim shortlist(word, history, dictionary)[0].word == word
 
   nearness.only_exact_is_free(word, word)
-  nearness.only_exact_is_free(word, shortlist(word, history, dictionary)[0].word)
 }

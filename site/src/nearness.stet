@@ -35,7 +35,7 @@ fn prefix_costs(typed: [Key], word: [Key]) -> List<Int> {
 
   var costs = List.filled_by(word.size + 1, end => end * missing_cost)
   for done, pressed in typed {
-    invariant costs.size == word.size + 1
+    // This is one row of the usual table of edit distances: the row for the presses so far.
     invariant every end in 0..=word.size { costs[end] == least_cost(typed[..done], word[..end]) }
 
     var diagonal = costs[0]
