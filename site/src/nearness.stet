@@ -73,10 +73,12 @@ pub fn line_up(typed: [Key], word: [Key]) -> List<Step> {
   meant = word.last() else return typed.map(letter => Step.extra(letter))
   (typed_before, word_before) = (typed[..typed.size - 1], word[..word.size - 1])
   total = cost(typed, word)
-  if total == cost(typed_before, word_before) + distance(pressed, meant) {
-    line_up(typed_before, word_before) + [Step.press(pressed, meant)]
-  } else if total == cost(typed, word_before) + missing_cost {
+
+  // Missing letters go as late as they can, so that half a word lines up with its beginning.
+  if total == cost(typed, word_before) + missing_cost {
     line_up(typed, word_before) + [Step.missing(meant)]
+  } else if total == cost(typed_before, word_before) + distance(pressed, meant) {
+    line_up(typed_before, word_before) + [Step.press(pressed, meant)]
   } else {
     line_up(typed_before, word) + [Step.extra(pressed)]
   }

@@ -13,6 +13,9 @@ expect price("cake", "") == 12
 // Nine hops cost more than an extra letter and a missing one.
 expect price("q", "p") == 5
 
+expect line_up(spell("lo"), spell("look"))
+  == [:press(:l, :l), :press(:o, :o), :missing(:o), :missing(:k)]
+
 expect line_up(spell("xak"), spell("cake"))
   == [:press(:x, :c), :press(:a, :a), :press(:k, :k), :missing(:e)]
 
