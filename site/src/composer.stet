@@ -18,7 +18,7 @@ pub view Composer(meant: Spelling) {
       } else if misspellings.can_type(meant, game.dead) {
         "All of its keys still work."
       } else {
-        "Nothing else looks much like it."
+        "Any close typo should do."
       }
     </p>
     <div
