@@ -27,8 +27,13 @@ spec fn is_no_worse(a: [Key], b: [Key], typed: [Key], history: [Spelling]) -> Bo
 pub fn shortlist(typed: [Key], history: [Spelling], dictionary: [Spelling]) -> List<Candidate> {
   claim result.size == min(shortlist_size, dictionary.size)
   claim every shown in result {
-    dictionary.has(shown.word) and shown.cost == least_cost(typed, shown.word)
+    dictionary.has(shown.word)
+      and shown.cost == least_cost(typed, shown.word)
+      and shown.staleness == staleness(shown.word, history)
   }
+
+  // Each runner-up is another word, and not a repeat of one above it.
+  claim if dictionary.all_distinct(word => word) { result.all_distinct(shown => shown.word) }
 
   claim every word in dictionary { is_no_worse(result[0].word, word, typed, history) }
   claim every at in 1..result.size {
@@ -39,6 +44,13 @@ pub fn shortlist(typed: [Key], history: [Spelling], dictionary: [Spelling]) -> L
   claim every word in dictionary {
     result.any(shown => shown.word == word)
       or is_no_worse(result[result.size - 1].word, word, typed, history)
+  }
+
+  // Of the words that are as good as the correction, it's the first in the dictionary.
+  claim every at, word in dictionary {
+    if is_no_worse(word, result[0].word, typed, history) {
+      dictionary[..at + 1].has(result[0].word)
+    }
   }
 
   var ranked = dictionary.map(word => Candidate {

@@ -24,13 +24,18 @@ expect not wins_outright(spell("aorry"), spell("sorry"), tiny)
 expect not wins_outright(spell("soggy"), spell("soggy"), tiny)
 expect shortlist(spell("a"), [], []).is_empty()
 
-test "the correction is the one that a plain reading of the rules gives" (
+test "the whole shortlist is the one that a plain reading of the rules gives" (
   typed: List<Key>,
   used: List<u8>,
 ) {
   history = used.map(at => tiny[at % tiny.size])
-  lowest = tiny.map(word => nearness.cost(typed, word)).min()
-  tied = tiny.filter(word => nearness.cost(typed, word) == lowest)
-  expected = history.first_where(word => tied.has(word)) else tied[0]
-  expect shortlist(typed, history, tiny)[0].word == expected
+  var expected = List<Spelling>()
+  for _ in 0..5 {
+    left = tiny.filter(word => not expected.has(word))
+    lowest = left.map(word => nearness.cost(typed, word)).min()
+    tied = left.filter(word => nearness.cost(typed, word) == lowest)
+    expected.push(history.first_where(word => tied.has(word)) else tied[0])
+  }
+
+  expect shortlist(typed, history, tiny).map(shown => shown.word) == expected
 }
