@@ -5,8 +5,8 @@ import ./autocorrect { Candidate, shortlist }
 import ./dictionary
 import ./keyboard { Keyboard }
 import ./keys { Key, Spelling }
-import ./misspellings { can_type }
-import ./stories { Story }
+import ./misspellings { can_type, is_rescue }
+import ./stories { Exchange, Story }
 
 pub const full_battery = 5
 pub const peek_drain = 1
@@ -38,9 +38,13 @@ pub type Conversation {
   pub readonly hint: Spelling? = none,
   luck: random.Rng,
 }
+  // The words that the keyboard protects are the story's, in order.
+  claim @keyboard.needed == @story.exchanges.flat_map(exchange => exchange.meant)
 
 // The seed decides which keys die.
 pub fn Conversation.new(story: Story, seed: Int) -> Conversation {
+  claim result.story == story and result.history == story.history and result.sent.is_empty()
+
   var conversation = Conversation {
     story,
     keyboard: Keyboard(story.needed()),
@@ -74,6 +78,10 @@ pub fn Conversation.play(edit self, move: Move) {
   spec is_allowed = old @allows(move)
   claim is_allowed or identical(self, old self)
 
+  // The apology stays the same, and no dead key comes back to life.
+  claim @story == old @story
+  claim every victim in old @keyboard.dead { @keyboard.dead.has(victim) }
+
   // Nothing is ever unsent.
   claim @sent.size >= old @sent.size and @sent[..old @sent.size] == old @sent
 
@@ -99,6 +107,15 @@ pub fn Conversation.play(edit self, move: Move) {
       @hint = @keyboard.rescues.get(@sent.size)
     }
   }
+}
+
+// While any key is dead, every word of every message has a misspelling that wins outright.
+pub proof fn apology_is_protected(conversation: Conversation, exchange: Exchange, word: Spelling) {
+  require conversation.story.exchanges.has(exchange) and exchange.meant.has(word)
+
+  spec dead = conversation.keyboard.dead
+  claim dead.is_empty()
+    or any typed in conversation.keyboard.rescues { is_rescue(typed, word, dead) }
 }
 
 // However badly it has gone so far, the next word can still be typed and sent as meant.

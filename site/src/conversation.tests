@@ -66,3 +66,20 @@ test "every story loses several keys, and can still be sent word for word" {
   while conversation.next_word() is not none { send_rescue(edit conversation) }
   expect said(conversation) == sentence(story.needed())
 }
+
+test "keys die only as a message begins, stay dead, and are each announced once" {
+  story = story_of(each(Contact.all))
+  var conversation = Conversation(story, 2)
+  for count in 1..=15 {
+    send_rescue(edit conversation)
+    expect conversation.casualties.size == min(3, count / 5 + 1)
+    expect conversation.keyboard.dead == conversation.casualties.flat_map(lost => lost)
+  }
+
+  expect conversation.keyboard.dead.size > conversation.casualties[0].size
+  for index, exchange in story.exchanges {
+    lost = conversation.casualties[index]
+    expect lost.size <= exchange.deaths
+    expect lost.all(victim => exchange.meant.any(word => word.has(victim)))
+  }
+}

@@ -37,6 +37,11 @@ fn Keyboard.kill(edit self, victim: Key) -> Bool {
 pub fn Keyboard.crack(edit self, victims: [Key], count: Size) {
   claim @needed == old @needed
 
+  // Dead keys stay dead, and any new ones are among the victims.
+  claim old @dead.size <= @dead.size <= old @dead.size + count
+  claim @dead[..old @dead.size] == old @dead
+  claim every at in old @dead.size..@dead.size { victims.has(@dead[at]) }
+
   var killed = 0
   for victim in victims {
     if killed < count and @kill(victim) { killed += 1 }
