@@ -40,6 +40,17 @@ pub type Conversation {
 }
   // The words that the keyboard protects are the story's, in order.
   claim @keyboard.needed == @story.exchanges.flat_map(exchange => exchange.meant)
+  // Each word that was sent stands for the story's word in the same place.
+  claim @sent.size <= @keyboard.needed.size
+  claim every at, reading in @sent { reading.meant == @keyboard.needed[at] }
+  // A peek or a hint is never left over from another word, history or keyboard.
+  claim every peek in @peeks {
+    peek.meant == @keyboard.needed.get(@sent.size)
+      and peek.ranking == shortlist(peek.typed, @history, dictionary.words)
+  }
+  claim if @hint is some(typed) {
+    @keyboard.needed.get(@sent.size) is some(meant) and is_rescue(typed, meant, @keyboard.dead)
+  }
 
 // The seed decides which keys die.
 pub fn Conversation.new(story: Story, seed: Int) -> Conversation {
@@ -60,12 +71,22 @@ pub fn Conversation.new(story: Story, seed: Int) -> Conversation {
 pub fn Conversation.next_word(self) -> Spelling? { @keyboard.needed.get(@sent.size) }
 
 pub fn Conversation.allows(self, move: Move) -> Bool {
+  // Whatever is typed on working keys can be sent until the apology is over, even on a flat
+  // battery.
+  claim if move is :send(typed) {
+    result
+      == (@sent.size < @keyboard.needed.size
+        and typed.size > 0
+        and every pressed in typed { not @keyboard.dead.has(pressed) })
+  }
+
   meant = @next_word() else return false
   match move {
     :send(typed) => can_type(typed, @keyboard.dead)
     :peek(typed) =>
       can_type(typed, @keyboard.dead) and @battery >= peek_drain and @peek_at(typed) is none
-    :hint => not can_type(meant, @keyboard.dead) and @battery >= hint_drain and @hint is none
+    :hint =>
+      meant.any(letter => @keyboard.dead.has(letter)) and @battery >= hint_drain and @hint is none
   }
 }
 
@@ -90,9 +111,19 @@ pub fn Conversation.play(edit self, move: Move) {
   claim match move {
     :send(typed) if is_allowed => @sent.size == old @sent.size + 1
       and @sent[old @sent.size].meant == old @next_word()
+      and @sent[old @sent.size].typed == typed
       and @sent[old @sent.size].ranking == shortlist(typed, old @history, dictionary.words)
       and @history == [@sent[old @sent.size].sent()] + old @history
     else => @sent == old @sent and @history == old @history
+  }
+
+  // You get the help that you pay for, and sending is free.
+  claim if is_allowed {
+    match move {
+      :send(_) => @battery == old @battery and @peeks.is_empty() and @hint is none
+      :peek(typed) => @battery == old @battery - peek_drain and @peek_at(typed) is not none
+      :hint => @battery == old @battery - hint_drain and @hint is not none
+    }
   }
 
   if not @allows(move) { return }
@@ -106,6 +137,15 @@ pub fn Conversation.play(edit self, move: Move) {
       @battery -= hint_drain
       @hint = @keyboard.rescues.get(@sent.size)
     }
+  }
+}
+
+// A peek shows the very ranking that `play` then sends.
+pub proof fn peek_tells_the_truth(conversation: Conversation, typed: Spelling) {
+  claim if conversation.peek_at(typed) is some(peek) {
+    peek.typed == typed
+      and peek.meant == conversation.next_word()
+      and peek.ranking == shortlist(typed, conversation.history, dictionary.words)
   }
 }
 
@@ -147,6 +187,8 @@ fn Conversation.send(edit self, typed: Spelling) {
 
 // Keys die as each message begins. The more that it needs a letter, the likelier that is to go.
 fn Conversation.spread_crack(edit self) {
+  proved require @hint is none  // A hint might use a key that's about to die.
+
   index = @story.exchange_at(@sent.size) else return
   if @story.start_of(index) != @sent.size { return }
   exchange = @story.exchanges[index]

@@ -44,6 +44,33 @@ test "a peek is paid for once, and sends nothing" {
   expect conversation.peek_at(spell("aorry"))?.sent() == spell("worry")
 }
 
+test "a peek settles a tie by the latest history, as sending does" {
+  var conversation = after_sending("sorry")
+  conversation.play(:peek(spell("aorry")))
+  peek = conversation.peeks[0]
+  conversation.play(:send(spell("aorry")))
+  expect said(conversation) == "sorry sorry"
+  expect conversation.sent[1] == peek
+}
+
+test "a hint is for the next word, wherever in the story it's asked for" {
+  var conversation = Conversation(story_of(each(Contact.all)), 2), hints = 0
+  while conversation.next_word() is some(meant) {
+    var helped = copy conversation
+    helped.play(:hint)
+    expect (helped.hint is not none) == meant.any(letter => helped.keyboard.dead.has(letter))
+    if helped.hint is some(typed) {
+      helped.play(:send(typed))
+      expect helped.sent[conversation.sent.size].sent() == meant
+      hints += 1
+    }
+
+    send_rescue(edit conversation)
+  }
+
+  expect hints > 5  // So they weren't all in the first message.
+}
+
 test "a hint is paid for once, and only for a word that needs one" {
   expect not short_story().allows(:hint)
   var conversation = after_sending("a a a")

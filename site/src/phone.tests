@@ -75,6 +75,33 @@ test "a peek shows the correction for 1%, and sends nothing" {
   expect tab.attribute(css(".battery rect:last-child"), "width") == "4"
 }
 
+test "a peek or a hint doesn't outlast its word" {
+  tab = open_tab("/")
+  tab.click("Hint")
+  key_in(tab, "aorry?")
+  expect tab.texts(css(".peeking .won")) == ["worry 1"]
+  for _ in 0..5 { tab.press("backspace") }
+  key_in(tab, "dorry aorry")
+  expect tab.texts(css(".ranking h2")) == ["“dorry” became sorry"]
+  expect tab.texts(css(".lookalikes")) == ["Watch out for by, my, up, us, do"]
+
+  // The same keystrokes cost another 1%, and this time the tie goes the other way.
+  key_in(tab, "?")
+  expect tab.texts(css(".peeking .won")) == ["sorry 1"]
+  expect tab.texts(css(".battery")) == ["1%"]
+}
+
+test "in a later message, the hint is for the highlighted word" {
+  tab = open_tab("/")
+  key_in(tab, "xorry o atw your cakw that ")
+  expect tab.texts(css(".script")) == ["that was rude of me"]
+  expect tab.texts(css(".script .done")) == ["that"]
+  expect tab.texts(css(".script .current")) == ["was"]
+  tab.click("Hint")
+  key_in(tab, "{tab.texts(css(".lookalikes b"))[0]} ")
+  expect tab.texts(css(".draft")) == ["that was misspell “rude”"]
+}
+
 test "a hint gives a winning typo for 2%, while the battery lasts" {
   tab = open_tab("/")
   tab.click("Hint")
