@@ -13,6 +13,14 @@ pub type Keyboard {
 
 pub fn Keyboard.new(take needed: List<Spelling>) -> Keyboard { Keyboard { needed } }
 
+// A winning misspelling of a needed word, once any key has died.
+pub fn Keyboard.rescue_for(self, word: Spelling) -> Spelling? {
+  claim (result is not none) == (@needed.has(word) and not @dead.is_empty())
+  claim if result is some(typed) { is_rescue(typed, word, @dead) }
+
+  @rescues.get(try @needed.find(word))
+}
+
 // Returns false if the key is already dead, or can't be spared.
 fn Keyboard.kill(edit self, victim: Key) -> Bool {
   claim @needed == old @needed

@@ -106,7 +106,7 @@ pub view Ranking(reading: Reading) {
     </data_table.Table>
     if not reading.is_right()
         and not game.is_peeking
-        and game.chat.keyboard.rescues.get(game.inspected_at) is some(rescue) {
+        and game.chat.keyboard.rescue_for(reading.meant) is some(rescue) {
       <p class="hindsight">"“{written(rescue)}” would have got you “{written(reading.meant)}”."</p>
     }
   </section>

@@ -44,6 +44,20 @@ test "any word in the report can be picked, to see its runners-up" {
   expect tab.texts(css(".ranking h2")) == ["“u” became i"]
 }
 
+test "the typo that would have worked is for the word that's picked" {
+  tab = open_tab("/")
+  key_in(tab, clumsy)
+  tab.click("sorry worry")
+  expect tab.texts(css(".hindsight")) == ["“dorry” would have got you “sorry”."]
+  tab.click("cake goat")
+  expect tab.texts(css(".words [aria-pressed=true]")) == ["cake goat"]
+  expect tab.texts(css(".ranking h2")) == ["“goat” stayed goat"]
+  expect tab.texts(css(".hindsight")) == ["“cakw” would have got you “cake”."]
+  tab.click("rude")
+  expect tab.texts(css(".ranking.right h2")) == ["“rhdw” became rude"]
+  expect tab.count(css(".hindsight")) == 0
+}
+
 test "trying again kills other keys, and keeps the best ending" {
   tab = open_tab("/")
   key_in(tab, clumsy)
