@@ -45,6 +45,23 @@ pub fn distance(from: Key, to: Key) -> Int {
   rows + max(0, columns - rows) / 2
 }
 
+// Two keys touch if they're side by side, or overlap in neighboring rows.
+spec fn are_touching(a: Key, b: Key) -> Bool {
+  (rows, columns) = ((Int(a.row) - b.row).abs(), (Int(a.column) - b.column).abs())
+  (rows == 0 and columns == 2) or (rows == 1 and columns == 1)
+}
+
+// No hop gets more than one nearer and some hop does get nearer, so a distance is the fewest hops.
+pub proof fn distance_is_fewest_hops(from: Key, to: Key) {
+  claim every next: Key {
+    if are_touching(from, next) { distance(next, to) >= distance(from, to) - 1 }
+  }
+
+  claim from == to or any next: Key {
+    are_touching(from, next) and distance(next, to) == distance(from, to) - 1
+  }
+}
+
 // The keys for the small letters in `text`. Anything else has no key, and is left out.
 pub fn spell(text: Str) -> Spelling {
   var spelling = List<Key>()

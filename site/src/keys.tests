@@ -8,6 +8,14 @@ test "a spelling reads back from its text" (spelling: List<Key>) {
   expect spell(written(spelling)) == spelling
 }
 
+test "the keys are laid out as QWERTY, with each row half a key further right" {
+  for row, letters in ["qwertyuiop", "asdfghjkl", "zxcvbnm"] {
+    for place, letter in spell(letters) {
+      expect Int(letter.row) == row and Int(letter.column) == row + 2 * place
+    }
+  }
+}
+
 fn touches(a: Key, b: Key) -> Bool {
   gap = ((Int(a.row) - b.row).abs(), (Int(a.column) - b.column).abs())
   gap == (0, 2) or gap == (1, 1)

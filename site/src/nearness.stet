@@ -65,9 +65,31 @@ pub fn cost(typed: [Key], word: [Key]) -> Int {
   prefix_costs(typed, word)[word.size]
 }
 
+spec fn keys_pressed(steps: [Step]) -> [Key] {
+  steps.flat_map(step => match step {
+    :press(letter, _) | :extra(letter) => [letter]
+    :missing(_) => []
+  })
+}
+
+spec fn letters_meant(steps: [Step]) -> [Key] {
+  steps.flat_map(step => match step {
+    :press(_, letter) | :missing(letter) => [letter]
+    :extra(_) => []
+  })
+}
+
+// No way of lining up some keystrokes with a word comes to less than its cost.
+pub proof fn no_line_up_is_cheaper(steps: [Step]) {
+  claim least_cost(keys_pressed(steps), letters_meant(steps)) <= steps.sum(step => step.cost())
+
+  if steps.size > 0 { no_line_up_is_cheaper(steps[..steps.size - 1]) }
+}
+
 // The steps that explain a cost, in the order that they were typed.
 pub fn line_up(typed: [Key], word: [Key]) -> List<Step> {
   claim result.sum(step => step.cost()) == least_cost(typed, word)
+  claim keys_pressed(result) == typed and letters_meant(result) == word
 
   pressed = typed.last() else return word.map(letter => Step.missing(letter))
   meant = word.last() else return typed.map(letter => Step.extra(letter))
