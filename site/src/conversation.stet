@@ -1,7 +1,7 @@
 // One attempt at an apology, played a word at a time.
 import random
 
-import ./autocorrect { Candidate, shortlist }
+import ./autocorrect { Candidate, is_outright_win, shortlist }
 import ./dictionary
 import ./keyboard { Keyboard }
 import ./keys { Key, Spelling }
@@ -68,7 +68,11 @@ pub fn Conversation.new(story: Story, seed: Int) -> Conversation {
 }
 
 // The word that you're trying to say, or none once the apology is over.
-pub fn Conversation.next_word(self) -> Spelling? { @keyboard.needed.get(@sent.size) }
+pub fn Conversation.next_word(self) -> Spelling? {
+  claim result == @story.exchanges.flat_map(exchange => exchange.meant).get(@sent.size)
+
+  @keyboard.needed.get(@sent.size)
+}
 
 pub fn Conversation.allows(self, move: Move) -> Bool {
   // Whatever is typed on working keys can be sent until the apology is over, even on a flat
@@ -113,8 +117,14 @@ pub fn Conversation.play(edit self, move: Move) {
       and @sent[old @sent.size].meant == old @next_word()
       and @sent[old @sent.size].typed == typed
       and @sent[old @sent.size].ranking == shortlist(typed, old @history, dictionary.words)
+      and @sent[old @sent.size].sent() == @sent[old @sent.size].ranking[0].word
       and @history == [@sent[old @sent.size].sent()] + old @history
     else => @sent == old @sent and @history == old @history
+  }
+
+  // Nobody who finds a winning typo has a wrong word sent for them.
+  claim if move is :send(typed) and is_allowed and old @next_word() is some(meant) {
+    if is_outright_win(typed, meant, dictionary.words) { @sent[old @sent.size].sent() == meant }
   }
 
   // You get the help that you pay for, and sending is free.
@@ -167,6 +177,16 @@ pub proof fn never_stuck(conversation: Conversation, word: Spelling) {
   claim shortlist(rescue, conversation.history, dictionary.words)[0].word == word
 
   autocorrect.outright_win_is_chosen(rescue, word, conversation.history, dictionary.words)
+}
+
+// Before any key has died there are no rescues, but a built-in word can be typed as it is.
+pub proof fn never_stuck_on_whole_keyboard(conversation: Conversation, word: Spelling) {
+  require conversation.next_word() == word and conversation.keyboard.dead.is_empty()
+  require dictionary.words.has(word) and not word.is_empty()
+  claim conversation.allows(:send(word))
+  claim shortlist(word, conversation.history, dictionary.words)[0].word == word
+
+  autocorrect.exact_word_is_kept(word, conversation.history, dictionary.words)
 }
 
 fn Conversation.read(self, typed: Spelling) -> Reading {

@@ -46,7 +46,9 @@ pub table Ending | title: Str                  | hearts: Int {
 }
 
 pub fn ending(sent: [Reading]) -> Ending {
-  claim (result == :forgiven) == sent.all(reading => reading.is_right())
+  claim (result == :forgiven) == every reading in sent { reading.ranking[0].word == reading.meant }
+  claim (result == :forgiven) == (after(sent, sent.size) == 0)
+  claim (result == :blocked) == (after(sent, sent.size) >= 100)
 
   (start, end) = (at_start(sent.size), after(sent, sent.size))
   if end == 0 { return :forgiven }
