@@ -1,3 +1,5 @@
+import ./keys { sentence, spell_words }
+
 test "only a better ending replaces the best one" {
   var progress = Progress {}
   for ending in [Ending.blocked, Ending.thawing, Ending.sore] {
@@ -16,4 +18,45 @@ test "any saved moves give the same conversation when they're read back" (moves:
 
   resumed = json.decode<Progress>(json.encode(progress)).resume(:sam)
   expect resumed.sent == played.sent and resumed.battery == played.battery
+  expect resumed.keyboard.dead == played.keyboard.dead and resumed.history == played.history
+  expect resumed.peeks == played.peeks and resumed.hint == played.hint
+}
+
+// A save holds only a seed and moves. If an edit to the words, the costs or the search fails this
+// test, it would also rewrite conversations that people have already had.
+test "a first try that was saved by an earlier version replays as it was played" {
+  (contact, lost, typing) = each(
+    (Contact.sam, "esi u b", "dorry u atw yout cakw thar waa rydw ov mw o wjll hakw yoh anothwr"),
+    (
+      Contact.mom,
+      "iote h l",
+      "sprry u musswd ypur paryy ypu arw ygw bdsy mprywr u ppvw ypu sp mucy",
+    ),
+    (
+      Contact.okafor,
+      "lwmaf o dp",
+      "thqt ejqio qqs jy rquot yiu qre q greqt bpss ikeqse ci nkt vire ke",
+    ),
+    (
+      Contact.pruitt,
+      "esriuv do n",
+      "o dtogw ofwd yoyt todww j fwwl bax abpyt jt lwt mw plaht hfw pbwz",
+    ),
+    (
+      Contact.priya,
+      "tanwe gh i",
+      "mu yoqsy qrhf roo fqr youd yroom lookrd si yqppy u mjss mu bdsy frurjd",
+    ),
+    (
+      Contact.alex,
+      "fdioeuan kh vs",
+      "j rprgpt kyr rjhjwr xqtr ypj mwqj mprw tyqj wprl gjcw mw pbw lqwt cyqjcw",
+    ),
+  )
+  var progress = Progress {}
+  for typed in spell_words(typing) { progress.record_move(contact, :send(typed)) }
+
+  resumed = progress.resume(contact)
+  expect sentence(resumed.casualties) == lost
+  expect resumed.sent.map(reading => reading.sent()) == story_of(contact).needed()
 }
