@@ -86,9 +86,7 @@ pub fn try_again() {
 // Another tab has saved something, which may or may not be about this conversation.
 fn catch_up() {
   latest = @saved.value.resume(@contact)
-  is_same =
-    latest.keyboard.dead == @dead and latest.sent == @chat.sent and latest.battery == @chat.battery
-  if not is_same { show(latest) }
+  if not latest.is_same_as(@chat) { show(latest) }
 }
 
 fn show(conversation: Conversation) {

@@ -36,11 +36,52 @@ test "two tabs share a conversation, and leave each other's other ones alone" {
   expect first.texts(css(".draft")) == ["sorry misspell “i”"]
 }
 
+test "when two tabs are typing the same word, it's sent once and they agree" {
+  (first, second) = (open_tab("/"), open_tab("/"))
+  key_in(first, "aorry")
+  key_in(second, "xorry")
+  key_in(first, " ")
+  key_in(second, " ")
+  wait(1s)
+  for tab in [first, second] { expect tab.texts(css(".draft")) == ["worry misspell “i”"] }
+}
+
+test "a tab follows another's new try, even if that begins with the same dead keys" {
+  tab = open_tab("/")
+
+  // Like the first try, this one loses E, S and I. But then it loses W, and not U.
+  tab.store(:local, "apologies", `{"attempts":[["sam",{"seed":180,"moves":[]}]]}`)
+  key_in(tab, "xorry o atw your cakw ")
+  expect tab.texts(css(".key.dead")) == ["w", "e", "i", "s"]
+  tab.reload()
+  expect tab.texts(css(".key.dead")) == ["w", "e", "i", "s"]
+}
+
+test "a tab follows another's help, even if the battery comes to the same" {
+  tab = open_tab("/")
+  key_in(tab, "x?o?")
+  expect tab.texts(css(".battery")) == ["3%"]
+  tab.store(:local, "apologies", `{"attempts":[["sam",{"seed":2,"moves":["hint"]}]]}`)
+  expect tab.texts(css(".lookalikes")) == ["Type dorry and it wins outright."]
+}
+
+test "a save that can't be read gives a fresh start" {
+  tab = open_tab("/")
+  tab.store(:local, "apologies", `{"attempts":[["sam",{"seed":-1`)
+  tab.reload()
+  key_in(tab, "xorry ")
+  tab.reload()
+  expect tab.texts(css(".draft")) == ["sorry misspell “i”"]
+}
+
 test "the game goes on when nothing can be saved" {
   tab = open_tab("/")
   tab.set_storage_full(true)
   tab.click("Mom Your only mother")
   key_in(tab, "sprry u ")
+  expect tab.texts(css(".draft")) == ["sorry i misspell “missed”"]
+  tab.click("Sam Roommate")
+  tab.click("Mom Your only mother")
   expect tab.texts(css(".draft")) == ["sorry i misspell “missed”"]
 }
 
