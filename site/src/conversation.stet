@@ -5,7 +5,7 @@ import ./autocorrect { Candidate, is_outright_win, shortlist }
 import ./dictionary
 import ./keyboard { Keyboard }
 import ./keys { Key, Spelling }
-import ./misspellings { can_type, is_rescue }
+import ./misspellings { can_type, is_on_working_keys, is_rescue }
 import ./stories { Exchange, Story }
 
 pub const full_battery = 5
@@ -56,6 +56,7 @@ pub type Conversation {
 // The seed decides which keys die.
 pub fn Conversation.new(story: Story, seed: Int) -> Conversation {
   claim result.story == story and result.history == story.history and result.sent.is_empty()
+  claim result.battery == full_battery
 
   var conversation = Conversation {
     story,
@@ -83,14 +84,18 @@ pub fn Conversation.is_same_as(self, other: Conversation) -> Bool {
 }
 
 pub fn Conversation.allows(self, move: Move) -> Bool {
-  // Whatever is typed on working keys can be sent until the apology is over, even on a flat
-  // battery.
-  claim if move is :send(typed) {
-    result
-      == (@sent.size < @keyboard.needed.size
-        and typed.size > 0
-        and every pressed in typed { not @keyboard.dead.has(pressed) })
-  }
+  // Anything on the working keys can be sent, even on a flat battery. Help is refused only if it
+  // would be no use, or can't be paid for.
+  claim result
+    == (@next_word() is some(word) and match move {
+      :send(typed) => typed.size > 0 and is_on_working_keys(typed, @keyboard.dead)
+      :peek(typed) => typed.size > 0
+        and is_on_working_keys(typed, @keyboard.dead)
+        and @battery >= peek_drain
+        and every peek in @peeks { peek.typed != typed }
+      :hint =>
+        not is_on_working_keys(word, @keyboard.dead) and @battery >= hint_drain and @hint is none
+    })
 
   meant = @next_word() else return false
   match move {

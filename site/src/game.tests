@@ -1,8 +1,12 @@
 import test_tabs { css, open_tab, wait }
 
+import ./dictionary
 import ./playing { key_in }
 
 with test_tabs
+
+// A rescue is proved to be no longer than its word, so this leaves room to type it.
+expect dictionary.words.all(word => 0 < word.size <= max_typed)
 
 test "a reload doesn't unsend a word or recharge the battery" {
   tab = open_tab("/")

@@ -23,6 +23,12 @@ test "a key is spared if a later word could only tie without it" {
   expect written(cracked("sorry that", "t").dead) == "t"
 }
 
+test "a letter that has no working key near it is left out" {
+  keyboard = cracked("party", "polik")
+  expect written(keyboard.dead) == "polik"
+  expect keyboard.rescue_for(spell("party")) == spell("arty")
+}
+
 test "whatever dies, the phone turns each rescue into its word" (victims: List<Key>) {
   var keyboard = Keyboard(spell_words("sorry i ate"))
   keyboard.crack(victims, 26)

@@ -15,8 +15,12 @@ type Guess { typed: Spelling, cost: Int }
 
 // The likeliest ways to type `word` without the dead keys, with the closest first.
 fn guesses(word: [Key], dead: [Key]) -> List<Spelling> {
+  claim every typed in result { typed.size <= word.size }
+
   var kept: List<Guess> = [Guess { typed: [], cost: 0 }]
-  for meant in word {
+  for done, meant in word {
+    invariant every guess in kept { guess.typed.size <= done }
+
     kept = kept.flat_map(guess => continuations(guess, meant, dead)).sorted_by(guess => guess.cost)
     kept.truncate(max_guesses)
   }
@@ -26,6 +30,8 @@ fn guesses(word: [Key], dead: [Key]) -> List<Spelling> {
 
 // A guess can go on by skipping the next letter, or by pressing a working key at or near it.
 fn continuations(guess: Guess, meant: Key, dead: [Key]) -> List<Guess> {
+  claim every next in result { next.typed.size <= guess.typed.size + 1 }
+
   in_reach = Key.all.filter(near => not dead.has(near) and distance(near, meant) <= max_reach)
   presses = in_reach.map(near => Guess {
     typed: guess.typed + [near],
@@ -35,11 +41,16 @@ fn continuations(guess: Guess, meant: Key, dead: [Key]) -> List<Guess> {
   presses + [Guess { ..guess, cost: guess.cost + missing_cost }]
 }
 
-// A rescue is a misspelling that can be typed on the working keys, and that wins outright.
+pub spec fn is_on_working_keys(typed: [Key], dead: [Key]) -> Bool {
+  every pressed in typed { not dead.has(pressed) }
+}
+
+// A rescue is a misspelling that can be typed on the working keys, and that wins outright. It's no
+// longer than its word, since the phone only takes so many keystrokes.
 pub spec fn is_rescue(typed: Spelling, word: Spelling, dead: [Key]) -> Bool {
   typed != word
-    and not typed.is_empty()
-    and (every pressed in typed { not dead.has(pressed) })
+    and 0 < typed.size <= word.size
+    and is_on_working_keys(typed, dead)
     and is_outright_win(typed, word, dictionary.words)
 }
 
