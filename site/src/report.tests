@@ -1,6 +1,10 @@
 import test_tabs { css, open_tab, wait }
 
-import ./playing { clumsy, flawless, key_in }
+import ./keys { sentence, written }
+import ./playing { clumsy, flawless, flawless_to_mom, key_in }
+import ./progress { Progress }
+import ./replies
+import ./stories { Contact, story_of }
 
 with test_tabs
 
@@ -11,6 +15,44 @@ test "a flawless apology is forgiven" {
   expect tab.texts(css(".report h2")) == ["You didn’t make it any worse"]
   expect tab.texts(css(".theirs")).last() == "We’re good. I hid a second cake anyway."
   expect tab.is_visible("Sam Forgiven") and tab.count(css(".contacts .earned")) == 3
+}
+
+test "everyone can be won over, by a typo for each highlighted word in turn" {
+  contact = each(Contact.all)
+  tab = open_tab("/")
+  tab.click("{contact.title} {contact.relation}")
+  var guide = Progress {}.resume(contact), answers = List<Text>()
+  for exchange in story_of(contact).exchanges {
+    for word in exchange.meant {
+      expect tab.texts(css(".script .current")) == [written(word)]
+      expect tab.count(css(".contacts .earned")) == 0
+      typed = guide.keyboard.rescue_for(word) else panic("no key died")
+      guide.play(:send(typed))
+      key_in(tab, "{written(typed)} ")
+    }
+
+    answers += [exchange.prompt, exchange.thanks]
+  }
+
+  wait(10s)
+  expect tab.texts(css(".mine"))
+    == story_of(contact).exchanges.map(exchange => sentence(exchange.meant))
+  expect tab.texts(css(".theirs")) == answers + [Text(replies.farewell(contact, :forgiven))]
+  expect tab.is_visible("{contact.title} Forgiven") and tab.count(css(".contacts .earned")) == 3
+}
+
+test "Copy, Next and Try again are about the person on the screen, and nobody else" {
+  tab = open_tab("/")
+  key_in(tab, "aorry ")
+  tab.click("Mom Your only mother")
+  key_in(tab, flawless_to_mom)
+  expect tab.texts(css(".outro .primary")) == ["Next: Ms. Okafor"]
+  tab.click("Copy")
+  expect (tab.copied() else "").ends_with("\nMom: Come Sunday. I’ll make the thing you like.")
+  tab.click("Try again")
+  expect tab.texts(css(".script")) == ["sorry i missed your party"]
+  tab.click("Sam Roommate")
+  expect tab.texts(css(".draft")) == ["worry misspell “i”"]
 }
 
 test "the report shows how much worse the wrong words made it" {
