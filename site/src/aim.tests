@@ -18,7 +18,9 @@ test "the working keys round the next letter show their distances, if it's dead"
   tab = open_tab("/")
   expect tab.texts(css(".key")).filter(label => label.size == 3)
     == ["q 2", "w 1", "r 2", "a 1", "d 1", "f 2", "z 1", "x 1", "c 2"]
+  expect tab.texts(css(".key.target")) == ["s"]
   key_in(tab, "x")
+  expect tab.texts(css(".key.target")) == ["o"]
   expect tab.count(css(".key small")) == 0
 }
 
@@ -31,6 +33,8 @@ test "lookalikes are named for a word that has to be misspelled" {
   expect tab.texts(css(".lookalikes")) == ["Watch out for by, my, up, us, do"]
   key_in(tab, "o atw ")
   expect tab.texts(css(".lookalikes")) == ["All of its keys still work."]
+  key_in(tab, "your cakw that waz rhdw of mw o wkll nakw yoj ")
+  expect tab.texts(css(".lookalikes")) == ["Any close typo should do."]
 }
 
 test "a word that's sent moves to the front of those that win ties" {

@@ -16,6 +16,26 @@ test "the runners-up are shown with their costs, and the reasons for them" {
   expect tab.texts(css(".verdict")) == ["“sorry” won outright, by 1."]
 }
 
+test "an extra letter is named, and a win is by the gap to the runner-up" {
+  tab = open_tab("/")
+  key_in(tab, "anothwrr ")
+  expect tab.texts(css(".source")) == ["“anothwrr” →"]
+  expect tab.texts(css(".ranking td"))[..3] == ["another", "extra w (3) + r for e (1)", "4"]
+  expect tab.texts(css(".suggestion"))[..2] == ["another 4", "smother 6"]
+  key_in(tab, "anothwr ")
+  expect tab.texts(css(".suggestion"))[..2] == ["another 1", "smother 3"]
+  expect tab.texts(css(".verdict")) == ["“another” won outright, by 2."]
+}
+
+test "a peek isn't worded as if it had been sent" {
+  tab = open_tab("/")
+  wording = css(".source, .ranking .eyebrow, .ranking h2")
+  key_in(tab, "worry?")
+  expect tab.texts(wording) == ["Peek:", "Just a peek", "“worry” would stay worry"]
+  key_in(tab, " ")
+  expect tab.texts(wording) == ["“worry” →", "What autocorrect did", "“worry” stayed worry"]
+}
+
 test "a tie says how it was settled" {
   tab = open_tab("/")
   key_in(tab, "orry ")

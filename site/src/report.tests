@@ -71,6 +71,8 @@ test "the report shows how much worse the wrong words made it" {
   expect tab.attribute(css(".actual"), "points")
     == "35,50 62,42 89,46 116,50 143,54 170,40 197,44 224,48 251,52 278,56 305,60 332,64 359,68 386,72 413,76 440,80"
   expect tab.texts(css("g.wrong text")) == ["worry", "goat"]
+  expect tab.count(css(`g.wrong circle[cx="62"][cy="42"], g.wrong circle[cx="170"][cy="40"]`)) == 2
+  expect tab.is_visible("11:55 PM")
 }
 
 test "any word in the report can be picked, to see its runners-up" {

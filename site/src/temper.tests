@@ -29,3 +29,5 @@ test "each ending comes at its own temper" {
   expect after(apology(mistakes), 15) == degrees
   expect ending(apology(mistakes)) == expected
 }
+
+expect Ending.all.map(reached => reached.hearts) == [3, 2, 1, 0, 0]

@@ -1,4 +1,5 @@
 import ./keys { spell_words }
+import ./playing { flawless }
 import ./stories { story_of }
 
 // On this phone, E, S and I die first, then U, and then B.
@@ -38,6 +39,25 @@ test "they never repeat a retort, and block you in the end" {
   ]
   expect lines[lines.size - 2..]
     == ["Sam: I’ve put your room up for rent.", "(Sam has blocked this number.)"]
+}
+
+test "a new kind of wrong word gets its own retort" {
+  text = text_after("aorry o atw your cakw that waz goat of mw")
+  expect text.contains("Sam: “worry”? Are you typing with your mouth full?")
+  expect text.contains("Sam: “goat”? The lease says no pets.")
+}
+
+test "each ending has its own last line, and only the worst blocks you" {
+  // Each goat leaves them 18° hotter than they'd have been.
+  (goats, last_line) = each(
+    (0, "Sam: We’re good. I hid a second cake anyway."),
+    (1, "Sam: I think that was an apology? You’re on dishes."),
+    (3, "Sam: I’m labeling everything in the fridge."),
+    (5, "Sam: I’ve put your room up for rent."),
+    (6, "(Sam has blocked this number.)"),
+  )
+  typing = "goat ".repeat(goats) + flawless.words().list()[goats..].join(" ")
+  expect text_after(typing).lines().last() == last_line
 }
 
 test "every retort quotes the wrong word" {
