@@ -25,38 +25,33 @@ Backspace takes back keystrokes, but nothing takes back a correction. More keys 
 - **The battery** has 5% to spare. Peek (or `?`) shows the correction before you send it, for 1%.
   Hint gives you a winning typo, for 2%. The lookalikes you're warned of are only the likeliest.
 - **Their temper** starts at 60°. A right word takes off 4°, and a wrong one adds 8°, 14° or 20°,
-  depending on the word. Finish at 0° to be forgiven. At 100° or more, you're blocked.
+  depending on the word. Finish at 0° to be forgiven. Finish at 100° or more, and you're blocked.
 
 Everyone's first try has the same dead keys, and Try again draws them afresh. Progress is kept in
 the browser.
 
 ## The rules it keeps
 
-These are proved, for every input:
+These are proved, for every input. Beside each is where its proof stops.
 
-- A word's cost is a whole number, and is the cheapest of all the ways to line the keystrokes up
-  with it. The steps that explain a cost add up to it. (`nearness.stet`)
-- No word costs less than the correction, and none that ties with it was used more recently. The
-  runners-up are in order, have their true costs, and leave out no better word. A built-in word
-  that's typed correctly is never replaced. (`autocorrect.stet`)
-- The same keystrokes and history always give the same correction. It's sent whether it's right or
-  not, and no move unsends it. Peeks and hints send nothing and leave the history alone.
-  (`conversation.stet`)
-- Keys are dead only if every word of the apology has a misspelling, on the working keys, that costs
-  less as that word than as any other. So whatever you've sent so far, the next word can still be
-  sent as meant. (`keyboard.stet`, `conversation.stet`)
-- You're forgiven exactly when every word arrived as meant. (`temper.stet`)
+| Proved | Only tested |
+|-|-|
+| **Costs** are whole numbers. A word's cost is the cheapest of all the ways to line the keystrokes up with it, and the steps that explain it are such a way. A wrong key costs the fewest hops to the right one. (`keys`, `nearness`) | That the layout is QWERTY, and the other prices are 2 and 3. |
+| **The correction** costs no more than any other word. A tie goes to the word used most recently, and then to the first in the dictionary. A built-in word that's typed correctly is never replaced. (`autocorrect`) | That the dictionary is in alphabetical order. |
+| **The runners-up** are in order of cost and then of use, have their true costs, and leave out no better word. No word is shown twice, unless the dictionary repeats one. (`autocorrect`) | That the dictionary repeats none, that there are four runners-up, and that the alphabet settles their remaining ties. |
+| **Sending.** The same keystrokes and history always give the same correction. Until the apology is over, any keystrokes on the working keys can be sent. The correction goes out whether it's right or not, and no move unsends it. (`conversation`) | That the page passes on just what you typed. |
+| **Dead keys.** While any key is dead, every word of the story's apology has a misspelling on the working keys, no longer than the word, that costs less as that word than as any other. No move changes the story or brings a key back. (`keyboard`, `conversation`) | That keys do die, and which and when. The search for misspellings stays near each word, so it may spare a key that it could have killed. |
+| **You're never stuck.** Whatever you've sent so far, the next word can still be sent as meant. If no key is dead yet, that needs it to be a built-in word. (`conversation`) | That the stories use only built-in words, and that each of those has from 1 to 12 letters, which is as many as the page lets you type. |
+| **A peek** gives the very ranking that sending those keystrokes would, and **a hint** is a winning misspelling of the next word. Both are gone once a word is sent. They send nothing, leave the history alone, and take their price from the battery only when they're given. (`conversation`) | That the prices are 1% and 2%, out of 5%. |
+| **The typo that "would have got you" a word** wins outright as that word. (`keyboard`) | That the page asks about the word that you picked. |
+| **Endings.** You're forgiven exactly when every word arrived as meant, which is when you finish at 0°. You're blocked exactly when you finish at 100° or more. (`temper`) | How much a wrong word adds, and the three endings between. |
+| **Progress.** Recording a move adds it to the end of that person's try. Recording an ending keeps the most hearts that you've earned with them. Neither touches anyone else's. (`progress`) | That the page records them, that a save reads back and replays as it was played, and that two tabs agree. |
 
-These are only tested:
+The word lists, the replies, the lookalikes, and all that the page draws and does are only tested.
+That includes which word is highlighted, for which a test plays all six apologies.
 
-- That keys do die. The search for misspellings stays near each word, so it may spare a key that it
-  could have killed.
-- That the keyboard is given all of a story's words to protect.
-- That the distance between two keys is the number of hops, and that the alphabet settles the
-  remaining ties.
-- The word lists, the replies, the lookalikes, the battery, which typo a hint shows, how much a wrong
-  word adds to their temper, and the other endings.
-- Saving, and all that the page draws and does.
+No proof says that the code can't panic. Indexes and sums that the compiler can't prove safe are
+checked as the page runs.
 
 ## The code
 
@@ -66,7 +61,8 @@ It's all in site/src. The rules have no vars or views, and build on each other i
 the state, and the rest are views.
 
 A conversation is saved as its seed and its moves, so changing the words or the costs can change
-how a saved one replays.
+how a saved one replays. A test in progress.tests replays a first try for each person, and fails if
+one of those comes out differently.
 
 The page uses Stet's look, icons, tabs, dialog, toasts and data table. It leaves out
 widgets/shortcuts, since the keys here are typing and not commands, and widgets/tooltips, since
