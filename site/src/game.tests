@@ -1,7 +1,7 @@
-import test_tabs { css, open_tab, wait }
+import test_tabs { BrowserTab, css, open_tab, wait }
 
 import ./dictionary
-import ./playing { key_in }
+import ./playing { clumsy, key_in }
 
 with test_tabs
 
@@ -67,6 +67,31 @@ test "a tab follows another's help, even if the battery comes to the same" {
   expect tab.texts(css(".battery")) == ["3%"]
   tab.store(:local, "apologies", `{"attempts":[["sam",{"seed":2,"moves":["hint"]}]]}`)
   expect tab.texts(css(".lookalikes")) == ["Type dorry and it wins outright."]
+}
+
+// Gives `tab` the save from another browser, without telling it. That's what a tab finds if it was
+// frozen while another one was played.
+fn miss_save(tab: BrowserTab, other: BrowserTab) {
+  tab.store(:local, "apologies", other.stored(:local, "apologies"), is_heard: false)
+}
+
+test "a tab that has fallen behind doesn't save its typo as a later word" {
+  (tab, other) = (open_tab("/"), open_tab("/", browser: "other"))
+  key_in(other, "xorry o ")
+  miss_save(tab, other)
+  key_in(tab, "xorry ")
+  tab.reload()
+  expect tab.texts(css(".draft")) == ["sorry i misspell “ate”"]
+}
+
+test "Try again in a tab that has fallen behind doesn't erase a try that's under way" {
+  (tab, other) = (open_tab("/"), open_tab("/", browser: "other"))
+  for player in [tab, other] { key_in(player, clumsy) }
+  other.click("Try again")
+  key_in(other, "xx ")
+  miss_save(tab, other)
+  tab.click("Try again")
+  expect tab.texts(css(".draft .typo")) == ["ex"]
 }
 
 test "a save that can't be read gives a fresh start" {
