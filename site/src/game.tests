@@ -94,6 +94,33 @@ test "Try again in a tab that has fallen behind doesn't erase a try that's under
   expect tab.texts(css(".draft .typo")) == ["ex"]
 }
 
+// A save in which Sam has been sent the same typo `count` times. These seeds never kill Z.
+fn save_after(seed: Int, count: Size) -> Text {
+  moves = List.filled(count, `{"send":["z"]}`).join(",")
+  `{"last_opened":"sam","attempts":[["sam",{"seed":SEED,"moves":[MOVES]}]],"best_endings":[]}`
+    .replace("SEED", "{seed}")
+    .replace("MOVES", moves)
+}
+
+test "whatever you do counts only if the screen shows the try that's saved" {
+  shown = each(0, 14, 15)
+  (seed, count) = each((2, 0), (2, 14), (2, 15), (180, 14), (180, 15))
+  tab = open_tab("/")
+  tab.store(:local, "apologies", save_after(2, shown))
+  tab.store(:local, "apologies", save_after(seed, count), is_heard: false)
+  key_in(tab, "z")
+  tab.click(if shown == 15 { "Try again" } else { each("Space", "Peek", "Hint") })
+  has_counted = tab.stored(:local, "apologies") != save_after(seed, count)
+  expect has_counted == (seed == 2 and count == shown)
+
+  // Either way, the tab ends up showing the save. Half a word is no part of that.
+  tab.press("backspace")
+  wait(10s)
+  screen = tab.screen()
+  tab.reload()
+  expect tab.screen() == screen
+}
+
 test "a save that can't be read gives a fresh start" {
   tab = open_tab("/")
   tab.store(:local, "apologies", `{"attempts":[["sam",{"seed":-1`)
