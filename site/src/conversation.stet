@@ -36,7 +36,6 @@ pub type Conversation {
   // These two are about the next word, and start over when it's sent.
   pub readonly peeks: List<Reading> = [],
   pub readonly hint: Spelling? = none,
-  seed: Int,
   luck: random.Rng,
 }
   // The words that the keyboard protects are the story's, in order.
@@ -62,7 +61,6 @@ pub fn Conversation.new(story: Story, seed: Int) -> Conversation {
     story,
     keyboard: Keyboard(story.needed()),
     history: story.history,
-    seed,
     luck: random.new(seed),
   }
 
@@ -75,12 +73,6 @@ pub fn Conversation.next_word(self) -> Spelling? {
   claim result == @story.exchanges.flat_map(exchange => exchange.meant).get(@sent.size)
 
   @keyboard.needed.get(@sent.size)
-}
-
-// Two tries can look alike and still lose different keys later, so the seed counts too.
-pub fn Conversation.is_same_as(self, other: Conversation) -> Bool {
-  (@story, @seed, @sent, @battery, @peeks, @hint)
-    == (other.story, other.seed, other.sent, other.battery, other.peeks, other.hint)
 }
 
 pub fn Conversation.allows(self, move: Move) -> Bool {

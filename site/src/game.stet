@@ -10,11 +10,15 @@ import ./temper
 // The longest built-in word has eight letters, so nothing useful is longer than this.
 const max_typed = 12
 
-live saved = storage.slot("apologies", Progress {}, on.outside_change: catch_up())
+live saved = storage.slot("apologies", Progress(), on.outside_change: catch_up())
 pub live best_endings = @saved.value.best_endings
 
 pub var contact: Contact = @saved.value.last_opened
 pub var chat: Conversation = @saved.value.resume(@contact)
+
+// The seed and moves behind `chat`. They can differ from the save, since a frozen tab doesn't hear
+// what other tabs do.
+var attempt: Attempt = @saved.value.attempt_with(@contact)
 
 // This changes whenever another conversation takes the screen, so that its views can start over.
 pub var sitting = 0
@@ -61,36 +65,39 @@ fn play(move: Move) {
   if not @chat.allows(move) { return }
   @chat.play(move)
 
-  recipient = @contact
+  (recipient, shown) = (@contact, @attempt)
   ending = if @is_over { some(temper.ending(@chat.sent)) } else { none }
-  @saved.change(it => {
-    it.record_move(recipient, move)
+  is_recorded = @saved.change(it => {
+    if not it.record_move(recipient, shown, move) { return false }
     if ending is some(reached) { it.record_ending(recipient, reached) }
+    true
   })
+
+  if is_recorded { @attempt.moves.push(move) } else { show_saved() }
 }
 
 pub fn open(recipient: Contact) {
   if recipient == @contact { return }
   @saved.change(it => it.last_opened = recipient)
   @contact = recipient
-  show(@saved.value.resume(recipient))
+  show_saved()
 }
 
 // Starts the conversation over, with the dead keys drawn afresh.
 pub fn try_again() {
-  (recipient, seed) = (@contact, u32(Random.below(1_000_000)))
-  @saved.change(it => it.attempts[recipient] = Attempt { seed })
-  show(Conversation(stories.story_of(recipient), seed))
+  (recipient, shown, seed) = (@contact, @attempt, u32(Random.below(1_000_000)))
+  @saved.change(it => it.start_over(recipient, shown, seed))
+  show_saved()
 }
 
 // Another tab has saved something, which may or may not be about this conversation.
 fn catch_up() {
-  latest = @saved.value.resume(@contact)
-  if not latest.is_same_as(@chat) { show(latest) }
+  if @saved.value.attempt_with(@contact) != @attempt { show_saved() }
 }
 
-fn show(conversation: Conversation) {
-  @chat = conversation
+fn show_saved() {
+  @attempt = @saved.value.attempt_with(@contact)
+  @chat = @saved.value.resume(@contact)
   @typed = []
   @reviewed = none
   @sitting += 1

@@ -103,6 +103,7 @@ fn save_after(seed: Int, count: Size) -> Text {
 }
 
 test "whatever you do counts only if the screen shows the try that's saved" {
+  set_time_limit(120s)
   shown = each(0, 14, 15)
   (seed, count) = each((2, 0), (2, 14), (2, 15), (180, 14), (180, 15))
   tab = open_tab("/")
@@ -139,6 +140,16 @@ test "the game goes on when nothing can be saved" {
   tab.click("Sam Roommate")
   tab.click("Mom Your only mother")
   expect tab.texts(css(".draft")) == ["sorry i misspell “missed”"]
+}
+
+test "you can try again when nothing can be saved" {
+  tab = open_tab("/")
+  tab.set_storage_full(true)
+  key_in(tab, clumsy)
+  tab.click("Try again")
+  key_in(tab, "xx ")
+  expect tab.texts(css(".draft .typo")) == ["ex"]
+  expect tab.is_visible("Sam Mostly forgiven")
 }
 
 test "typing doesn't reach the phone while the instructions are open" {

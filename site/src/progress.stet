@@ -11,37 +11,67 @@ const first_seed = 2
 
 pub data Attempt { seed: u32 = first_seed, moves: List<Move> = [] }
 
-pub data Progress {
-  last_opened: Contact = :sam,
+pub type Progress {
+  pub last_opened: Contact = :sam,
   attempts: Map<Contact, Attempt> = Map(),
-  best_endings: Map<Contact, Ending> = Map(),
+  pub readonly best_endings: Map<Contact, Ending> = Map(),
 }
 
 pub Progress is Json
+
+pub fn Progress.new() -> Progress { Progress {} }
+
+pub fn Progress.attempt_with(self, contact: Contact) -> Attempt {
+  @attempts.get(contact) else Attempt {}
+}
 
 pub fn Progress.resume(self, contact: Contact) -> Conversation {
   // Whatever was saved, it's played out in this person's story.
   claim result.story == story_of(contact)
 
-  attempt = @attempts.get(contact) else Attempt {}
+  attempt = @attempt_with(contact)
   var conversation = Conversation(story_of(contact), attempt.seed)
   for move in attempt.moves { conversation.play(move) }
 
   conversation
 }
 
-pub fn Progress.record_move(edit self, contact: Contact, move: Move) {
-  spec before = old @attempts.get(contact) else Attempt {}
-  claim @attempts.get(contact) is some(attempt)
-    and attempt.seed == before.seed
-    and attempt.moves == before.moves + [move]
+// `shown` is the try that the player was looking at. If another tab has changed it since, the move
+// would mean something else now, so it's refused.
+pub fn Progress.record_move(edit self, contact: Contact, shown: Attempt, move: Move) -> Bool {
+  claim result == (shown == old @attempt_with(contact))
+  claim result or identical(self, old self)
+  claim if result {
+    @attempt_with(contact).seed == shown.seed
+      and @attempt_with(contact).moves == shown.moves + [move]
+  }
+
   claim every other: Contact {
     other == contact or @attempts.get(other) == old @attempts.get(other)
   }
 
   claim @best_endings == old @best_endings
 
+  if @attempt_with(contact) != shown { return false }
   @attempts.get_or_insert(contact, Attempt {}).moves.push(move)
+  true
+}
+
+// Only the try that the player was looking at is ever thrown away.
+pub fn Progress.start_over(edit self, contact: Contact, shown: Attempt, seed: u32) {
+  claim if shown == old @attempt_with(contact) {
+    @attempt_with(contact).seed == seed and @attempt_with(contact).moves.is_empty()
+  } else {
+    identical(self, old self)
+  }
+
+  claim every other: Contact {
+    other == contact or @attempts.get(other) == old @attempts.get(other)
+  }
+
+  claim @best_endings == old @best_endings
+
+  if @attempt_with(contact) == shown { @attempts[contact] = Attempt { seed } }
 }
 
 pub fn Progress.record_ending(edit self, contact: Contact, ending: Ending) {

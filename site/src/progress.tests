@@ -1,7 +1,7 @@
 import ./keys { sentence, spell_words }
 
 test "only a better ending replaces the best one" {
-  var progress = Progress {}
+  var progress = Progress()
   for ending in [Ending.blocked, Ending.thawing, Ending.sore] {
     progress.record_ending(:mom, ending)
   }
@@ -10,10 +10,10 @@ test "only a better ending replaces the best one" {
 }
 
 test "any saved moves give the same conversation when they're read back" (moves: List<Move>) {
-  var progress = Progress {}, played = progress.resume(:sam)
+  var progress = Progress(), played = progress.resume(:sam)
   for move in moves {
     played.play(move)
-    progress.record_move(:sam, move)
+    expect progress.record_move(:sam, progress.attempt_with(:sam), move)
   }
 
   resumed = json.decode<Progress>(json.encode(progress)).resume(:sam)
@@ -53,8 +53,10 @@ test "a first try that was saved by an earlier version replays as it was played"
       "j rprgpt kyr rjhjwr xqtr ypj mwqj mprw tyqj wprl gjcw mw pbw lqwt cyqjcw",
     ),
   )
-  var progress = Progress {}
-  for typed in spell_words(typing) { progress.record_move(contact, :send(typed)) }
+  var progress = Progress()
+  for typed in spell_words(typing) {
+    expect progress.record_move(contact, progress.attempt_with(contact), :send(typed))
+  }
 
   resumed = progress.resume(contact)
   expect sentence(resumed.casualties) == lost

@@ -21,7 +21,7 @@ test "everyone can be won over, by a typo for each highlighted word in turn" {
   contact = each(Contact.all)
   tab = open_tab("/")
   tab.click("{contact.title} {contact.relation}")
-  var guide = Progress {}.resume(contact), answers = List<Text>()
+  var guide = Progress().resume(contact), answers = List<Text>()
   for exchange in story_of(contact).exchanges {
     for word in exchange.meant {
       expect tab.texts(css(".script .current")) == [written(word)]
