@@ -144,6 +144,13 @@ test "Space on Peek, Hint or How to play presses it, and doesn't send the word" 
   expect tab.texts(css(".battery")) == ["2%"]
 }
 
+test "Space on the phone's Backspace takes back a keystroke, and doesn't send the word" {
+  tab = open_tab("/")
+  key_in(tab, "xor")
+  tab.press_in(role(:button, "Backspace"), "space")
+  expect tab.texts(css(".draft")) == ["xo"]
+}
+
 test "Space sends the word after a click on Peek" {
   tab = open_tab("/")
   key_in(tab, "xorry")
