@@ -151,6 +151,46 @@ test "Space on the phone's Backspace takes back a keystroke, and doesn't send th
   expect tab.texts(css(".draft")) == ["xo"]
 }
 
+test "wherever Tab stops at a button, Space sends the word only if that's the space bar" {
+  set_time_limit(120s)
+  tab = open_tab("/")
+  key_in(tab, "x")
+  tab.focus("Sam Roommate")
+  var pressed = Set<Text>()
+  for _ in 0..40 {
+    if tab.count(css("button:focus")) == 1 and not pressed.has(tab.name_of(css("button:focus"))) {
+      name = tab.name_of(css("button:focus"))
+      pressed.add(name)
+      if name != "Space" { tab.press("space") }
+      if tab.count(css("dialog")) == 1 { tab.press("escape") }
+      expect (name, tab.texts(css(".script .current"))) == (name, ["sorry"])
+    }
+
+    tab.press("tab")
+  }
+
+  // Tab stops at only one of the six people.
+  expect pressed.size == tab.count(css("button")) - 5
+  tab.press_in(role(:button, "Space"), "space")
+  expect tab.texts(css(".script .current")) == ["i"]
+}
+
+test "Space sends the word after a click on any of the phone's keys" {
+  tab = open_tab("/")
+  key_in(tab, "xorr")
+  tab.click(each("y", "s, dead", "Backspace", "Hint"))
+  key_in(tab, " ")
+  expect tab.texts(css(".script .current")) == ["i"]
+}
+
+test "a second Space sends the word, once the first has used up Peek or Hint" {
+  tab = open_tab("/")
+  key_in(tab, "xorry")
+  tab.press_in(role(:button, each("Peek", "Hint")), "space")
+  key_in(tab, " ")
+  expect tab.texts(css(".script .current")) == ["i"]
+}
+
 test "Space sends the word after a click on Peek" {
   tab = open_tab("/")
   key_in(tab, "xorry")
