@@ -14,7 +14,7 @@ const config = site.Config { base: "./" }
 
 view Page() {
   <main on.keydown={keypad.hear(event)}>
-    <header>
+    <header on.keydown={keypad.keep_space(event)}>
       <h1>"Sorry for the " <span class="typo">"Typos"</span></h1>
       <p class="pitch">"Six people deserve an apology. Your phone has dead keys, and opinions."</p>
       <Contacts/>
@@ -31,7 +31,7 @@ view Page() {
 view Help() {
   var is_open = false
 
-  <button class="ghost help" on.keydown.space={keypad.keep_space(event)} on.click={@is_open = true}>
+  <button class="ghost help" on.click={@is_open = true}>
     <Icon name={icons.info}/>"How to play"
   </button>
   if @is_open {

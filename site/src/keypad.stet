@@ -42,12 +42,24 @@ pub fn hear(event: KeyEvent) {
   if not game.is_over { Window.focus("draft") }
 }
 
-// Someone who has tabbed to a button for help expects Space to press it, and not to send their
-// word.
-pub fn keep_space(event: KeyEvent) { event.stop_propagation() }
+// Someone who has tabbed to a button expects Space to press it, and not to send their word. This goes
+// on a group of buttons, which gets the focus itself if the one that had it is disabled.
+pub fn keep_space(event: KeyEvent) {
+  if event.key == " " and not event.target_is_self { event.stop_propagation() }
+}
 
 pub view Keypad() {
-  <div class="keypad" role="group" aria-label="Keyboard">
+  // A click gives a key the focus too, but whoever clicked it still expects Space to send.
+  var was_clicked = false
+
+  <div
+    class="keypad"
+    role="group"
+    aria-label="Keyboard"
+    on.focusin={@was_clicked = false}
+    on.click={@was_clicked = event.click_count > 0}
+    on.keydown={if not @was_clicked { keep_space(event) }}
+  >
     for letter in Key.all {
       <LetterKey letter={letter}/>
     }
@@ -59,7 +71,6 @@ pub view Keypad() {
       class="plain key tool peek"
       aria-label="Peek"
       disabled={not game.chat.allows(:peek(game.typed))}
-      on.keydown.space={keep_space(event)}
       on.click={game.peek()}
     >
       "Peek " <span class="drain">"−{peek_drain}%"</span>
@@ -76,7 +87,6 @@ pub view Keypad() {
       class="plain key tool hint"
       aria-label="Hint"
       disabled={not game.chat.allows(:hint)}
-      on.keydown.space={keep_space(event)}
       on.click={game.ask_for_hint()}
     >
       "Hint " <span class="drain">"−{hint_drain}%"</span>

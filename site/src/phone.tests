@@ -146,7 +146,8 @@ test "Space on Peek, Hint or How to play presses it, and doesn't send the word" 
 
 test "Space on the phone's Backspace takes back a keystroke, and doesn't send the word" {
   tab = open_tab("/")
-  key_in(tab, "xor")
+  key_in(tab, "xo")
+  tab.click("r")
   tab.press_in(role(:button, "Backspace"), "space")
   expect tab.texts(css(".draft")) == ["xo"]
 }
