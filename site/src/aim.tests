@@ -37,6 +37,16 @@ test "lookalikes are named for a word that has to be misspelled" {
   expect tab.texts(css(".lookalikes")) == ["Any close typo should do."]
 }
 
+test "you aren't told that any close typo will do when the lit keys can call Mom a mugger" {
+  tab = open_tab("/")
+  tab.click("Mom Your only mother")
+  key_in(tab, "sprry u musswd ypur paryy ypu arw ygw bdsy ")
+  advice = tab.texts(css(".lookalikes"))
+  key_in(tab, "mkggwr ")
+  expect tab.texts(css(".ranking h2")) == ["“mkggwr” became mugger"]
+  expect advice == ["Watch out for mugger"]
+}
+
 test "a word that's sent moves to the front of those that win ties" {
   tab = open_tab("/")
   key_in(tab, "xorry kalw ")
