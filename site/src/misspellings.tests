@@ -1,0 +1,39 @@
+import ./keys { sentence, written }
+import ./progress { Progress }
+import ./stories { Contact }
+
+// Every way to type `word` in which each letter costs as little as it can.
+fn every_closest_typo(word: [Key], dead: [Key]) -> List<Spelling> {
+  meant = word.first() else return [[]]
+  var beginnings: List<Spelling> = [[]]
+  for pressed in Key.all {
+    if not dead.has(pressed) { beginnings.push([pressed]) }
+  }
+
+  lowest = beginnings.map(typed => nearness.cost(typed, [meant])).min()
+  beginnings.retain(typed => nearness.cost(typed, [meant]) == lowest)
+  endings = every_closest_typo(word[1..], dead)
+  beginnings.flat_map(beginning => endings.map(ending => beginning + ending))
+}
+
+test "the warning begins with the wrong words that the closest typos most often become" {
+  set_time_limit(120s)
+  var chat = Progress().resume(each(Contact.all))
+  while chat.next_word() is some(word) {
+    var mistakes = Map<Spelling, Int>()
+    for typed in every_closest_typo(word, chat.keyboard.dead) {
+      if typed.is_empty() { continue }
+      sent = autocorrect.shortlist(typed, chat.history, dictionary.words)[0].word
+      if sent != word { mistakes.get_or_insert(sent, 0) += 1 }
+    }
+
+    var commonest = mistakes.values().sorted().reversed()
+    commonest.truncate(5)
+    warned = lookalikes(word, chat.keyboard.dead)
+    var counts = warned.map(rival => mistakes.get(rival) else 0)
+    counts.truncate(commonest.size)
+    expect (written(word), counts) == (written(word), commonest)
+    expect not warned.has(word)
+    chat.play(:send(chat.keyboard.rescues[chat.sent.size]))
+  }
+}
