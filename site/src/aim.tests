@@ -34,7 +34,7 @@ test "lookalikes are named for a word that has to be misspelled" {
   key_in(tab, "o atw ")
   expect tab.texts(css(".lookalikes")) == ["All of its keys still work."]
   key_in(tab, "your cakw that waz rhdw of mw o wkll nakw yoj ")
-  expect tab.texts(css(".lookalikes")) == ["Any close typo should do."]
+  expect tab.texts(css(".lookalikes")) == ["Any of the closest typos will do."]
 }
 
 test "you aren't told that any close typo will do when the lit keys can call Mom a mugger" {

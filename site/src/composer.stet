@@ -6,7 +6,7 @@ import ./thread { Words }
 import ./transcript
 
 pub view Composer(meant: Spelling) {
-  live lookalikes = misspellings.lookalikes(meant, game.dead).map(word => written(word))
+  live lookalikes = misspellings.lookalikes(meant, game.dead, game.chat.history).map(word => written(word))
 
   <div class="composer">
     <Script/>
@@ -18,7 +18,7 @@ pub view Composer(meant: Spelling) {
       } else if misspellings.can_type(meant, game.dead) {
         "All of its keys still work."
       } else {
-        "Any close typo should do."
+        "Any of the closest typos will do."
       }
     </p>
     <div

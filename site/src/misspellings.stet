@@ -2,7 +2,7 @@
 import ./autocorrect { is_outright_win, wins_outright }
 import ./dictionary
 import ./keys { Key, Spelling, distance }
-import ./nearness { missing_cost }
+import ./nearness { extra_cost, missing_cost }
 
 // The search stays near the word, so that what it finds is something a person could find too.
 const max_guesses = 40
@@ -68,8 +68,55 @@ pub fn find_rescue(word: Spelling, dead: [Key]) -> Spelling? {
   )
 }
 
-// The words that the likeliest misspellings of `word` lose to or barely beat, the worst first.
-pub fn lookalikes(word: Spelling, dead: [Key]) -> List<Spelling> {
+// The cheapest ways to type one letter. Each is a single key, or no key at all.
+fn closest_ways(meant: Key, dead: [Key]) -> List<Spelling> {
+  ways = continuations(Guess { typed: [], cost: 0 }, meant, dead)
+  lowest = ways.map(way => way.cost).min()
+  ways.filter(way => way.cost == lowest).map(way => way.typed)
+}
+
+// The least that `rival` costs for any typo that takes one way from each of the `choices`. It's the
+// usual table of edit distances, where each cell takes whichever way suits it.
+fn lowest_cost(choices: [List<Spelling>], rival: [Key]) -> Int {
+  var costs = List.filled_by(rival.size + 1, end => end * missing_cost)
+  for ways in choices {
+    unwanted = if ways.any(way => way.is_empty()) { 0 } else { extra_cost }
+    var next: List<Int> = [costs[0] + unwanted]
+    for at, meant in rival {
+      var lowest = min(next[at] + missing_cost, costs[at + 1] + unwanted)
+      for way in ways {
+        if way is [pressed] { lowest = min(lowest, costs[at] + distance(pressed, meant)) }
+      }
+
+      next.push(lowest)
+    }
+
+    costs = next
+  }
+
+  costs[rival.size]
+}
+
+// The wrong words that the closest typos would be sent as, the commonest first.
+fn mistakes(word: Spelling, dead: [Key], history: [Spelling]) -> List<Spelling> {
+  choices = word.map(meant => closest_ways(meant, dead))
+  var typos: List<Spelling> = [[]]
+  for ways in choices {
+    typos = typos.flat_map(typed => ways.map(way => typed + way))
+  }
+
+  // There may be a thousand typos, which is too many to try against the whole dictionary.
+  own_cost = lowest_cost(choices, word)
+  contenders = dictionary.words.filter(rival => lowest_cost(choices, rival) <= own_cost)
+  wrong = typos
+    .filter(typed => not typed.is_empty())
+    .map(typed => autocorrect.shortlist(typed, history, contenders)[0].word)
+    .filter(sent => sent != word)
+  keys.without_repeats(wrong).sorted_by(rival => -wrong.count(sent => sent == rival))
+}
+
+// The words to warn of: the likeliest mistakes, and then a few that are nearly as close.
+pub fn lookalikes(word: Spelling, dead: [Key], history: [Spelling]) -> List<Spelling> {
   if can_type(word, dead) { return [] }
   var likely = guesses(word, dead).filter(typed => not typed.is_empty())
   likely.truncate(likely_guesses)
@@ -83,7 +130,7 @@ pub fn lookalikes(word: Spelling, dead: [Key]) -> List<Spelling> {
     }
   }
 
-  var worst = keys.without_repeats(threats + near_misses)
+  var worst = keys.without_repeats(mistakes(word, dead, history) + threats + near_misses)
   worst.truncate(max_lookalikes)
   worst
 }

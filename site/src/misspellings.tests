@@ -1,4 +1,4 @@
-import ./keys { sentence, written }
+import ./keys { written }
 import ./progress { Progress }
 import ./stories { Contact }
 
@@ -20,20 +20,32 @@ test "the warning begins with the wrong words that the closest typos most often 
   set_time_limit(120s)
   var chat = Progress().resume(each(Contact.all))
   while chat.next_word() is some(word) {
-    var mistakes = Map<Spelling, Int>()
+    var tally = Map<Spelling, Int>()
     for typed in every_closest_typo(word, chat.keyboard.dead) {
       if typed.is_empty() { continue }
       sent = autocorrect.shortlist(typed, chat.history, dictionary.words)[0].word
-      if sent != word { mistakes.get_or_insert(sent, 0) += 1 }
+      if sent != word { tally.get_or_insert(sent, 0) += 1 }
     }
 
-    var commonest = mistakes.values().sorted().reversed()
+    var commonest = tally.values().sorted().reversed()
     commonest.truncate(5)
-    warned = lookalikes(word, chat.keyboard.dead)
-    var counts = warned.map(rival => mistakes.get(rival) else 0)
+    warned = lookalikes(word, chat.keyboard.dead, chat.history)
+    var counts = warned.map(rival => tally.get(rival) else 0)
     counts.truncate(commonest.size)
     expect (written(word), counts) == (written(word), commonest)
     expect not warned.has(word)
     chat.play(:send(chat.keyboard.rescues[chat.sent.size]))
   }
+}
+
+test "a rival is only ruled out by the least that it costs for any closest typo" (
+  word_at: u16,
+  rival_at: u16,
+  is_dead: [Bool; 26],
+) {
+  word = dictionary.words[word_at % dictionary.words.size]
+  rival = dictionary.words[rival_at % dictionary.words.size]
+  dead = Key.all.filter(letter => is_dead[Int(letter)])
+  expect every_closest_typo(word, dead).map(typed => nearness.cost(typed, rival)).min()
+    == lowest_cost(word.map(meant => closest_ways(meant, dead)), rival)
 }
