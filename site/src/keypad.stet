@@ -57,7 +57,7 @@ pub view Keypad() {
     role="group"
     aria-label="Keyboard"
     on.focusin={@was_clicked = false}
-    on.click={@was_clicked = event.click_count > 0}
+    on.mouseup={@was_clicked = true}
     on.keydown={if not @was_clicked { keep_space(event) }}
   >
     for letter in Key.all {

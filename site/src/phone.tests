@@ -176,10 +176,11 @@ test "wherever Tab stops at a button, Space sends the word only if that's the sp
   expect tab.texts(css(".script .current")) == ["i"]
 }
 
-test "Space sends the word after a click on any of the phone's keys" {
+test "Space sends the word after a click or a tap on any of the phone's keys" {
   tab = open_tab("/")
   key_in(tab, "xorr")
-  tab.click(each("y", "s, dead", "Backspace", "Hint"))
+  button = each("y", "s, dead", "Backspace", "Hint")
+  if each(true, false) { tab.click(button) } else { tab.tap(button) }
   key_in(tab, " ")
   expect tab.texts(css(".script .current")) == ["i"]
 }
