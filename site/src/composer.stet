@@ -6,7 +6,8 @@ import ./thread { Words }
 import ./transcript
 
 pub view Composer(meant: Spelling) {
-  live lookalikes = misspellings.lookalikes(meant, game.dead, game.chat.history).map(word => written(word))
+  live lookalikes =
+    misspellings.lookalikes(meant, game.dead, game.chat.history).map(word => written(word))
 
   <div class="composer">
     <Script/>

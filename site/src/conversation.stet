@@ -141,6 +141,13 @@ pub fn Conversation.play(edit self, move: Move) {
     }
   }
 
+  // Asking for help never costs you a key, or any help that you've already paid for.
+  claim if move is not :send(_) {
+    @keyboard.dead == old @keyboard.dead
+      and (old @hint is none or @hint == old @hint)
+      and every peek in old @peeks { @peek_at(peek.typed) is not none }
+  }
+
   if not @allows(move) { return }
   match move {
     :send(typed) => @send(typed)

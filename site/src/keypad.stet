@@ -42,8 +42,8 @@ pub fn hear(event: KeyEvent) {
   if not game.is_over { Window.focus("draft") }
 }
 
-// Someone who has tabbed to a button expects Space to press it, and not to send their word. This goes
-// on a group of buttons, which gets the focus itself if the one that had it is disabled.
+// Someone who has tabbed to a button expects Space to press it, and not to send their word. This
+// goes on a group of buttons, which gets the focus itself if the one that had it is disabled.
 pub fn keep_space(event: KeyEvent) {
   if event.key == " " and not event.target_is_self { event.stop_propagation() }
 }

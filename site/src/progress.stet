@@ -80,6 +80,9 @@ pub fn Progress.record_ending(edit self, contact: Contact, ending: Ending) {
   claim @best_endings.get(contact) is some(kept)
     and (kept == before or kept == ending)
     and kept.hearts == max(before.hearts, ending.hearts)
+
+  // The two worst endings have no hearts, but you only stay blocked if every try ended that way.
+  claim (@best_endings.get(contact) == :blocked) == (before == :blocked and ending == :blocked)
   claim every other: Contact {
     other == contact or @best_endings.get(other) == old @best_endings.get(other)
   }
