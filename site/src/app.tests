@@ -1,5 +1,6 @@
 import test_tabs { css, open_tab }
 
+import ./keys { Key, distance }
 import ./playing { clumsy, key_in }
 
 with test_tabs
@@ -13,6 +14,24 @@ test "the page fits a real phone, with the whole keyboard in view" {
   expect not tab.overflows_horizontally(css("html"))
   key_in(tab, clumsy)
   expect not tab.overflows_horizontally(css("html"))
+}
+
+test "the keys that touch on the screen are just those that cost 1" {
+  set_time_limit(120s)
+  boxes = open_tab("/").bounding_boxes(css(".key:not(.tool, .space)"))
+  centers = boxes.map(box => (box.x + box.width / 2.0, box.y + box.height / 2.0))
+  (q, w, a) = (centers[Int(Key.q)], centers[Int(Key.w)], centers[Int(Key.a)])
+  (across, down) = (w.0 - q.0, a.1 - q.1)
+  expect across > 0.0 and down > 0.0
+  for from in Key.all {
+    (x, y) = centers[Int(from)]
+    touching = Key.all.filter(to => {
+      (other_x, other_y) = centers[Int(to)]
+      to != from and (other_x - x).abs() < 1.25 * across and (other_y - y).abs() < 1.25 * down
+    })
+
+    expect touching == Key.all.filter(to => distance(from, to) == 1)
+  }
 }
 
 test "the page survives random use" {
