@@ -1,4 +1,8 @@
-import ./keys { sentence, spell_words }
+import codec
+import sha256
+
+import ./dictionary
+import ./keys { sentence, spell_words, written }
 
 test "only a better ending replaces the best one" {
   var progress = Progress()
@@ -61,4 +65,14 @@ test "a first try that was saved by an earlier version replays as it was played"
   resumed = progress.resume(contact)
   expect sentence(resumed.casualties) == lost
   expect resumed.sent.map(reading => reading.sent()) == story_of(contact).needed()
+}
+
+// The test above sends only winning typos, but any word can be what someone's typo became, and any
+// history can have settled a tie. Changing this digest means accepting that such saves will replay
+// with other words or another ending.
+test "the words, tones and histories that saves depend on haven't changed" {
+  set_time_limit(120s)
+  words = dictionary.words.map(word => "{written(word)} {dictionary.tone_of(word).name}")
+  histories = Contact.all.map(contact => sentence(story_of(contact).history))
+  expect codec.hex(sha256.sha256((words + histories).join("\n"))[..8]) == "c240b1537936f749"
 }
