@@ -45,7 +45,7 @@ fn nudge(meant: Spelling) -> Text {
 
 // The message that you're aiming for, with its dead letters marked.
 view Script() {
-  index = game.chat.story.exchange_at(game.chat.sent.size) else return
+  index = game.chat.story.exchange_at(game.chat.sent.size) else panic("the apology is over")
   done = transcript.unfinished_message(game.chat).size
 
   <p class="eyebrow">"You mean to say · {index + 1} of {game.chat.story.exchanges.size}"</p>

@@ -26,5 +26,6 @@ pub const words: List<Spelling> =
 
 pub fn tone_of(word: Spelling) -> Tone {
   text = keys.written(word)
-  Tone.all.first_where(tone => listing(tone).words().any(listed => listed == text)) else :plain
+  Tone.all.first_where(tone => listing(tone).words().any(listed => listed == text))
+    else panic("only a built-in word has a tone")
 }

@@ -11,7 +11,7 @@ const bottom = 110
 
 pub view FeverChart(sent: [Reading]) {
   tempers = List.filled_by(sent.size + 1, count => temper.after(sent[..count], sent.size))
-  hottest = max(boiling_point, tempers.max() else 0)
+  hottest = max(boiling_point, tempers.max() else panic("there's always a starting temper"))
   points = List.filled_by(
     tempers.size,
     count => (left + (right - left) * count / sent.size, height(tempers[count], hottest)),

@@ -94,6 +94,17 @@ test "Try again in a tab that has fallen behind doesn't erase a try that's under
   expect tab.texts(css(".draft .typo")) == ["ex"]
 }
 
+test "if two tabs send at the same instant, the one whose save was lost follows the other" {
+  (tab, other) = (open_tab("/"), open_tab("/", browser: "other"))
+  key_in(tab, "xorry ")
+  key_in(other, "aorry ")
+  tab.store(:local, "apologies", other.stored(:local, "apologies"))
+  key_in(tab, "o ")
+  expect tab.texts(css(".draft")) == ["worry i misspell “ate”"]
+  tab.reload()
+  expect tab.texts(css(".draft")) == ["worry i misspell “ate”"]
+}
+
 // A save in which Sam has been sent the same typo `count` times. These seeds never kill Z.
 fn save_after(seed: Int, count: Size) -> Text {
   moves = List.filled(count, `{"send":["z"]}`).join(",")
