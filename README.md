@@ -13,22 +13,40 @@ been tried in Chromium.
     stet prove          # proves the claims
     stet release        # writes the site to site/dist
 
+## Open questions
+
+The spec doesn't settle these.
+
+- **Should a save outlast a change to the words or the costs?** It holds only keystrokes, so it
+  would replay with other corrections. It could hold a version, or the words that were sent.
+- **Should a save outlast a crash?** A browser that's killed can lose the last minute of play, and
+  if two tabs save in the same instant, one move is lost. A save that can't be read gives a fresh
+  start without saying so. Sturdier storage would mean moving everyone's saves.
+- **Should Try again always kill other keys?** Priya's and Alex's words leave few keys to spare, so
+  their tries often begin alike. It also discards the finished conversation without asking.
+- **Should 100° block you at once?** Now only the temper that you finish with counts.
+
 ## How to play
 
 Type the highlighted word as nearly as you can, on the phone's keys or your own, and press Space.
 Backspace takes back keystrokes, but nothing takes back a correction. More keys die as you go.
+If you've tabbed to a button, Space presses that instead.
 
 - **Costs.** A wrong key costs 1 for each hop to the right one, a missing letter costs 2, and an
   extra letter costs 3. The cheapest word wins.
 - **Ties** go to the word used most recently, even if it was sent by mistake, and then to the
   alphabet. Each conversation starts with a few unfortunate words in its history.
 - **The battery** has 5% to spare. Peek (or `?`) shows the correction before you send it, for 1%.
-  Hint gives you a winning typo, for 2%. The lookalikes you're warned of are only the likeliest.
+  Hint gives you a winning typo, for 2%.
+- **The lookalikes** you're warned of begin with the wrong words that the closest typos most often
+  become. There are at most five, so others can still catch you. If none is named, all of the
+  closest typos work.
 - **Their temper** starts at 60°. A right word takes off 4°, and a wrong one adds 8°, 14° or 20°,
   depending on the word. Finish at 0° to be forgiven. Finish at 100° or more, and you're blocked.
 
 Everyone's first try has the same dead keys, and Try again draws them afresh. Progress is kept in
-the browser.
+the browser, apart from a half-typed word. If a tab has missed what another one saved about the same
+person, its next move only brings it up to date.
 
 ## The rules it keeps
 
@@ -42,10 +60,10 @@ These are proved, for every input. Beside each is where its proof stops.
 | **Sending.** The same keystrokes and history always give the same correction. Until the apology is over, any keystrokes on the working keys can be sent. The correction goes out whether it's right or not, and no move unsends it. (`conversation`) | That the page passes on just what you typed. |
 | **Dead keys.** While any key is dead, every word of the story's apology has a misspelling on the working keys, no longer than the word, that costs less as that word than as any other. No move changes the story or brings a key back. (`keyboard`, `conversation`) | That keys do die, and which and when. The search for misspellings stays near each word, so it may spare a key that it could have killed. |
 | **You're never stuck.** Whatever you've sent so far, the next word can still be sent as meant. If no key is dead yet, that needs it to be a built-in word. (`conversation`) | That the stories use only built-in words, and that each of those has from 1 to 12 letters, which is as many as the page lets you type. |
-| **A peek** gives the very ranking that sending those keystrokes would, and **a hint** is a winning misspelling of the next word. Both are gone once a word is sent. They send nothing, leave the history alone, and take their price from the battery only when they're given. (`conversation`) | That the prices are 1% and 2%, out of 5%. |
+| **A peek** gives the very ranking that sending those keystrokes would, and **a hint** is a winning misspelling of the next word. Both are gone once a word is sent. They send nothing, leave the history and the keys alone, take away no help that you've paid for, and take their price from the battery only when they're given. (`conversation`) | That the prices are 1% and 2%, out of 5%. |
 | **The typo that "would have got you" a word** wins outright as that word. (`keyboard`) | That the page asks about the word that you picked. |
-| **Endings.** You're forgiven exactly when every word arrived as meant, which is when you finish at 0°. You're blocked exactly when you finish at 100° or more. (`temper`) | How much a wrong word adds, and the three endings between. |
-| **Progress.** Recording a move adds it to the end of that person's try. Recording an ending keeps the most hearts that you've earned with them. Neither touches anyone else's. (`progress`) | That the page records them, that a save reads back and replays as it was played, and that two tabs agree. |
+| **Endings.** You're forgiven exactly when every word arrived as meant, which is when you finish at 0°. You're blocked exactly when you finish at 100° or more. (`temper`) | How much a wrong word adds, the three endings between, and that the page judges only a finished apology. |
+| **Progress.** A move is added to a person's try, or the try is started over, exactly when the saved try is the one that you were shown. Recording an ending keeps the most hearts that you've earned with them, and Blocked never replaces another ending. None of these touches anyone else's. (`progress`) | That the page records them and passes the try that it showed, that a save reads back and replays as it was played, and that two tabs agree. |
 
 The word lists, the replies, the lookalikes, and all that the page draws and does are only tested.
 That includes which word is highlighted, for which a test plays all six apologies.
@@ -62,7 +80,8 @@ the state, and the rest are views.
 
 A conversation is saved as its seed and its moves, so changing the words or the costs can change
 how a saved one replays. A test in progress.tests replays a first try for each person, and fails if
-one of those comes out differently.
+one of those comes out differently. Another fails on any edit to the words, their tones or the
+starting histories.
 
 The page uses Stet's look, icons, tabs, dialog, toasts and data table. It leaves out
 widgets/shortcuts, since the keys here are typing and not commands, and widgets/tooltips, since
