@@ -2,8 +2,8 @@
 
 A word puzzle. You owe six people an apology, but your phone has dead keys, and it replaces
 everything you type with the nearest of its 2,000 or so words. Make the typos that it will fix in
-your favor. Wrong corrections are sent anyway, people answer them, and a report at the end shows how
-much worse you made things.
+your favor. Wrong corrections are sent anyway, people answer them, you can try to put them right with
+an asterisk, and a report at the end shows how much worse you made things.
 
 It's a page of HTML and SVG, written in Stet. Stet's pages are experimental, and this one has only
 been tried in Chromium.
@@ -12,19 +12,6 @@ been tried in Chromium.
     stet test           # runs the tests
     stet prove          # proves the claims
     stet release        # writes the site to site/dist
-
-## Open questions
-
-The spec doesn't settle these.
-
-- **Should a save outlast a change to the words or the costs?** It holds only keystrokes, so it
-  would replay with other corrections. It could hold a version, or the words that were sent.
-- **Should a save outlast a crash?** A browser that's killed can lose the last minute of play, and
-  if two tabs save in the same instant, one move is lost. A save that can't be read gives a fresh
-  start without saying so. Sturdier storage would mean moving everyone's saves.
-- **Should Try again always kill other keys?** Priya's and Alex's words leave few keys to spare, so
-  their tries often begin alike. It also discards the finished conversation without asking.
-- **Should 100° block you at once?** Now only the temper that you finish with counts.
 
 ## How to play
 
@@ -43,10 +30,44 @@ If you've tabbed to a button, Space presses that instead.
   closest typos work.
 - **Their temper** starts at 60°. A right word takes off 4°, and a wrong one adds 8°, 14° or 20°,
   depending on the word. Finish at 0° to be forgiven. Finish at 100° or more, and you're blocked.
+  Only the final temper counts, so you can pass 100° and come back.
 
-Everyone's first try has the same dead keys, and Try again draws them afresh. Progress is kept in
-the browser, apart from a half-typed word. If a tab has missed what another one saved about the same
-person, its next move only brings it up to date.
+### Follow-ups
+
+Once a message has gone out, each of its wrong words is offered in order, before the next prompt and
+before more keys die. Type it again and press Space, or press **Leave it** to give it up for good.
+
+- **You get three tries** at a word, starred "\*goat", "\*\*goat" and "\*\*\*cake". Each is corrected
+  like any word, joins the history, and goes out as its own bubble. The same keys die afterward as
+  would have anyway.
+- **A right one** takes back just what the wrong word added, without the 4° for a right word. So
+  you're forgiven only if all 15 words were right the first time. **A wrong one** adds its own 8°,
+  14° or 20°, for good. Leaving a word changes nothing.
+- **They answer each one,** and never in the same way twice running. They have lines for a right
+  word, for a new wrong one, and for a wrong one that you've already sent in place of that word.
+- **Help** is for the word on offer, and the runners-up are those of your latest try at it.
+  Follow-ups use no battery. A peek or a hint costs what it always does, and lapses when you send
+  or leave. The typo that "would have got you" a word is withheld while you can still follow it up.
+- **The ending** is judged only when nothing is left on offer. The report counts the words that
+  arrived as meant the first time, and those that you put right.
+
+### Saves and limits
+
+Everyone's first try has the same dead keys. Progress is kept in the browser, apart from a
+half-typed word. If a tab has missed what another one saved about the same person, its next move
+only brings it up to date.
+
+- **A conversation from before follow-ups** opens as it was played, as if the wrong words of its
+  completed messages had been left. The message that was under way can be followed up.
+- **Try again** discards the finished conversation without asking, and draws the dead keys afresh.
+  They may be the same ones, above all for Priya and Alex, whose words leave few keys to spare.
+- **A save needn't outlast a change to the words or the costs.** It holds only your moves, so it
+  would replay with other corrections.
+- **A save may not outlast a crash.** A browser that's killed can lose the last minute of play, and
+  if two tabs save in the same instant, one move is lost. A save that can't be read gives a fresh
+  start without saying so.
+- **The search for misspellings** stays near each word, so it may spare a key that it could have
+  killed.
 
 ## The rules it keeps
 
@@ -58,7 +79,7 @@ These are proved, for every input. Beside each is where its proof stops.
 | **The correction** costs no more than any other word. A tie goes to the word used most recently, and then to the first in the dictionary. A built-in word that's typed correctly is never replaced. (`autocorrect`) | That the dictionary is in alphabetical order. |
 | **The runners-up** are in order of cost and then of use, have their true costs, and leave out no better word. No word is shown twice, unless the dictionary repeats one. (`autocorrect`) | That the dictionary repeats none, that there are four runners-up, and that the alphabet settles their remaining ties. |
 | **Sending.** The same keystrokes and history always give the same correction. Until the apology is over, any keystrokes on the working keys can be sent. The correction goes out whether it's right or not, and no move unsends it. (`conversation`) | That the page passes on just what you typed. |
-| **Dead keys.** While any key is dead, every word of the story's apology has a misspelling on the working keys, no longer than the word, that costs less as that word than as any other. No move changes the story or brings a key back. (`keyboard`, `conversation`) | That keys do die, and which and when. The search for misspellings stays near each word, so it may spare a key that it could have killed. |
+| **Dead keys.** While any key is dead, every word of the story's apology has a misspelling on the working keys, no longer than the word, that costs less as that word than as any other. No move changes the story or brings a key back. (`keyboard`, `conversation`) | That keys do die, and which and when. |
 | **You're never stuck.** Whatever you've sent so far, the next word can still be sent as meant. If no key is dead yet, that needs it to be a built-in word. (`conversation`) | That the stories use only built-in words, and that each of those has from 1 to 12 letters, which is as many as the page lets you type. |
 | **A peek** gives the very ranking that sending those keystrokes would, and **a hint** is a winning misspelling of the next word. Both are gone once a word is sent. They send nothing, leave the history and the keys alone, take away no help that you've paid for, and take their price from the battery only when they're given. (`conversation`) | That the prices are 1% and 2%, out of 5%. |
 | **The typo that "would have got you" a word** wins outright as that word. (`keyboard`) | That the page asks about the word that you picked. |
