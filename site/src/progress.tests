@@ -1,8 +1,10 @@
 import codec
+import random
 import sha256
 
 import ./dictionary
 import ./keys { sentence, spell_words, written }
+import ./transcript
 
 test "only a better ending replaces the best one" {
   var progress = Progress()
@@ -75,4 +77,49 @@ test "the words, tones and histories that saves depend on haven't changed" {
   words = dictionary.words.map(word => "{written(word)} {dictionary.tone_of(word).name}")
   histories = Contact.all.map(contact => sentence(story_of(contact).history))
   expect codec.hex(sha256.sha256((words + histories).join("\n"))[..8]) == "c240b1537936f749"
+}
+
+// A save in the format from before follow-ups, with `count` typos for `contact` and some help along
+// the way. No first try kills any of these keys.
+fn early_save(contact: Contact, count: Size) -> Text {
+  var luck = random.new(Int(contact) * 100 + count), moves = List<Text>()
+  typos = [`["z"]`, `["x"]`, `["c"]`, `["j"]`, `["x","z"]`, `["c","q"]`, `["q","x","j"]`]
+  for _ in 0..count {
+    moves.push(`{"send":KEYS}`.replace("KEYS", typos[luck.below(typos.size)]))
+    match luck.below(5) {
+      0 => moves.push(`"hint"`)
+      1 => moves.push(`{"peek":KEYS}`.replace("KEYS", typos[luck.below(typos.size)]))
+      else => {}
+    }
+  }
+
+  `{"attempts":[["WHO",{"seed":2,"moves":[MOVES]}]]}`
+    .replace("WHO", contact.name)
+    .replace("MOVES", moves.join(","))
+}
+
+// These digests were made by the last version that had no follow-ups.
+test "a save from before follow-ups reads and stands as it did then, wherever it stopped" {
+  set_time_limit(120s)
+  (contact, digest) = each(
+    (Contact.sam, "7369a428cd198e83"),
+    (Contact.mom, "32f0f7b7f6f331d9"),
+    (Contact.okafor, "b21788dcc0361f44"),
+    (Contact.pruitt, "d87b1bc1108685d2"),
+    (Contact.priya, "79af9f3bb10cf5fa"),
+    (Contact.alex, "3394cc7f98982552"),
+  )
+  var seen = List<Text>()
+  for count in [2, 5, 9, 10, 15] {
+    chat = json.decode<Progress>(early_save(contact, count)).resume(contact)
+    expect chat.sent.size == count
+    seen += [
+      transcript.as_text(contact, chat),
+      "{temper.now(chat)}° {chat.battery}% {written(chat.next_word() else [])}",
+      sentence(chat.history + [chat.keyboard.dead]),
+      sentence(chat.peeks.map(peek => peek.sent()) + [chat.hint else []]),
+    ]
+  }
+
+  expect codec.hex(sha256.sha256(seen.join("\n"))[..8]) == digest
 }
