@@ -9,8 +9,16 @@ p { margin: 0 }
 .lookalikes { color: var(--muted-foreground); font-size: 0.8rem }
 .lookalikes b { color: var(--foreground); font-weight: 600 }
 
+.following-up { background: color-mix(in srgb, var(--blue) 12%, var(--screen)); box-shadow: 0 2px 0 var(--blue) inset }
+.following-up .eyebrow { color: var(--foreground) }
+.script small { color: var(--muted-foreground); font: 0.8rem var(--font-sans) }
+
+.entry { display: flex; align-items: center; gap: 8px; margin-top: 6px }
+.leave { min-height: 36px; padding: 0 14px; border-radius: 18px; white-space: nowrap }
+
 .draft {
-  margin-top: 6px;
+  flex: 1;
+  min-width: 0;
   padding: 6px 14px;
   border: 1px solid var(--border);
   border-radius: 18px;

@@ -1,5 +1,7 @@
 // What you mean to say, and what you've typed of it.
+import ./conversation { Reading, max_tries }
 import ./game
+import ./keypad
 import ./keys { Spelling, written }
 import ./misspellings
 import ./thread { Words }
@@ -8,9 +10,10 @@ import ./transcript
 pub view Composer(meant: Spelling) {
   live lookalikes =
     misspellings.lookalikes(meant, game.dead, game.chat.history).map(word => written(word))
+  live offer = game.chat.offer()
 
-  <div class="composer">
-    <Script/>
+  <div class="composer" class.following-up={@offer is not none}>
+    if @offer is some(at) { <Offer wrong={game.chat.sent[at]}/> } else { <Script/> }
     <p class="lookalikes">
       if game.chat.hint is some(hint) {
         "Type " <b>{written(hint)}</b> " and it wins outright."
@@ -22,20 +25,35 @@ pub view Composer(meant: Spelling) {
         "Any of the closest typos will do."
       }
     </p>
-    <div
-      class="draft"
-      id="draft"
-      role="group"
-      aria-label="Your message"
-      tabindex="-1"
-      on.keydown.space={event.prevent_default()}
-      on.keydown.enter={game.send()}
-    >
-      <Words message={transcript.unfinished_message(game.chat)}/>
-      <span class="typed">{written(game.typed)}</span>
-      if game.typed.is_empty() { <span class="nudge">{nudge(meant)}</span> }
+    <div class="entry">
+      <div
+        class="draft"
+        id="draft"
+        role="group"
+        aria-label={if @offer is none { "Your message" } else { "Your follow-up" }}
+        tabindex="-1"
+        on.keydown.space={event.prevent_default()}
+        on.keydown.enter={game.send()}
+      >
+        <Words message={transcript.unfinished_message(game.chat)}/>
+        if @offer is not none { <b>{"*".repeat(game.chat.tries_used() + 1)}</b> }
+        <span class="typed">{written(game.typed)}</span>
+        if game.typed.is_empty() { <span class="nudge">{nudge(meant)}</span> }
+      </div>
+      if @offer is not none {
+        <div on.keydown={keypad.keep_space(event)}>
+          <button class="leave" on.click={leave()}>"Leave it"</button>
+        </div>
+      }
     </div>
   </div>
+}
+
+fn leave() {
+  game.leave()
+
+  // Otherwise Enter or Space would leave the next word too.
+  if not game.is_over { Window.focus("draft") }
 }
 
 fn nudge(meant: Spelling) -> Text {
@@ -51,12 +69,28 @@ view Script() {
   <p class="eyebrow">"You mean to say · {index + 1} of {game.chat.story.exchanges.size}"</p>
   <p class="script">
     for at, word in game.chat.story.exchanges[index].meant key at {
-      <span class.done={at < done} class.current={at == done}>
-        for place, letter in word key place {
-          <span class.lost={game.dead.has(letter)}>{letter.name}</span>
-        }
-      </span>
+      <Wanted word={word} is_done={at < done} is_current={at == done}/>
       " "
     }
   </p>
+}
+
+// The wrong word that you can follow up.
+view Offer(wrong: Reading) {
+  tries_left = max_tries - game.chat.tries_used()
+
+  <p class="eyebrow">"Follow-up · {tries_left.with_noun("try", "tries")} left"</p>
+  <p class="script">
+    <span class="typo">{written(wrong.sent())}</span>
+    <small>" arrived, but you meant "</small>
+    <Wanted word={wrong.meant} is_done={false} is_current={true}/>
+  </p>
+}
+
+view Wanted(word: Spelling, is_done: Bool, is_current: Bool) {
+  <span class.done={is_done} class.current={is_current}>
+    for place, letter in word key place {
+      <span class.lost={game.dead.has(letter)}>{letter.name}</span>
+    }
+  </span>
 }

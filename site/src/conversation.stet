@@ -11,11 +11,13 @@ import ./stories { Exchange, Story }
 pub const full_battery = 5
 pub const peek_drain = 1
 pub const hint_drain = 2
+pub const max_tries = 3
 
 pub type Battery = Int where 0 <= it <= full_battery
 
 // A peek shows what some keystrokes would become, and a hint gives away a winning misspelling.
-pub type Move = send(Spelling) | peek(Spelling) | hint
+// While a wrong word is on offer, what you send is a follow-up to it, unless you leave it.
+pub type Move = send(Spelling) | peek(Spelling) | hint | leave
 
 // What the phone made of some keystrokes. The ranking has the correction first.
 pub data Reading { meant: Spelling, typed: Spelling, ranking: List<Candidate> }
@@ -25,15 +27,22 @@ pub fn Reading.sent(self) -> Spelling { @ranking[0].word }
 
 pub fn Reading.is_right(self) -> Bool { @sent() == @meant }
 
+// A try at the apology's word in place `at`. The first has no stars, and each follow-up one more.
+pub data SentWord { at: Size, stars: Size, reading: Reading }
+
 pub type Conversation {
   pub readonly story: Story,
   pub readonly keyboard: Keyboard,
   pub readonly history: List<Spelling>,
+  // The apology's words, as they arrived the first time.
   pub readonly sent: List<Reading> = [],
+  pub readonly follow_ups: List<SentWord> = [],
+  // How many of the sent words are past following up. It stops at the first wrong one that isn't.
+  pub readonly settled: Size = 0,
   // The keys that died as each message began.
   pub readonly casualties: List<List<Key>> = [],
   pub readonly battery: Battery = full_battery,
-  // These two are about the next word, and start over when it's sent.
+  // These two are about the next word, and start over when it's sent or left.
   pub readonly peeks: List<Reading> = [],
   pub readonly hint: Spelling? = none,
   luck: random.Rng,
@@ -43,19 +52,39 @@ pub type Conversation {
   // Each word that was sent stands for the story's word in the same place.
   claim @sent.size <= @keyboard.needed.size
   claim every at, reading in @sent { reading.meant == @keyboard.needed[at] }
+  // Only a wrong word is ever offered, and only while it has a try left and hasn't been put right.
+  claim @settled == @sent.size or (@settled < @sent.size and not @sent[@settled].is_right())
+  claim every past in @follow_ups {
+    past.at < @settled
+      or (past.at == @offer() and past.stars < max_tries and not past.reading.is_right())
+  }
+  // Each follow-up is one of at most three tries at a word that arrived wrong.
+  claim every past in @follow_ups {
+    past.at < @sent.size
+      and not @sent[past.at].is_right()
+      and past.reading.meant == @sent[past.at].meant
+      and 1 <= past.stars <= max_tries
+  }
+  // They go through the words in order, and none comes after the one that put its word right.
+  claim every later, next in @follow_ups {
+    every past in @follow_ups[..later] {
+      past.at < next.at
+        or (past.at == next.at and past.stars < next.stars and not past.reading.is_right())
+    }
+  }
   // A peek or a hint is never left over from another word, history or keyboard.
   claim every peek in @peeks {
-    peek.meant == @keyboard.needed.get(@sent.size)
+    peek.meant == @keyboard.needed.get(@place())
       and peek.ranking == shortlist(peek.typed, @history, dictionary.words)
   }
   claim if @hint is some(typed) {
-    @keyboard.needed.get(@sent.size) is some(meant) and is_rescue(typed, meant, @keyboard.dead)
+    @keyboard.needed.get(@place()) is some(meant) and is_rescue(typed, meant, @keyboard.dead)
   }
 
 // The seed decides which keys die.
 pub fn Conversation.new(story: Story, seed: Int) -> Conversation {
   claim result.story == story and result.history == story.history and result.sent.is_empty()
-  claim result.battery == full_battery
+  claim result.battery == full_battery and result.follow_ups.is_empty()
 
   var conversation = Conversation {
     story,
@@ -68,11 +97,25 @@ pub fn Conversation.new(story: Story, seed: Int) -> Conversation {
   conversation
 }
 
+// The place of the wrong word that's on offer. None is, until its whole message has gone out.
+pub fn Conversation.offer(self) -> Size? {
+  if @settled < @sent.size and @story.is_between_messages(@sent.size) { @settled } else { none }
+}
+
+// The place in the apology of the word that you're trying to say.
+fn Conversation.place(self) -> Size { @offer() else @sent.size }
+
+// How many times the word on offer has been followed up so far.
+pub fn Conversation.tries_used(self) -> Size {
+  if @follow_ups.last() is some(latest) and latest.at == @settled { latest.stars } else { 0 }
+}
+
 // The word that you're trying to say, or none once the apology is over.
 pub fn Conversation.next_word(self) -> Spelling? {
-  claim result == @story.exchanges.flat_map(exchange => exchange.meant).get(@sent.size)
+  claim result == @story.exchanges.flat_map(exchange => exchange.meant).get(@place())
+  claim if @offer() is some(at) { result == @sent[at].meant }
 
-  @keyboard.needed.get(@sent.size)
+  @keyboard.needed.get(@place())
 }
 
 pub fn Conversation.allows(self, move: Move) -> Bool {
@@ -87,6 +130,7 @@ pub fn Conversation.allows(self, move: Move) -> Bool {
         and every peek in @peeks { peek.typed != typed }
       :hint =>
         not is_on_working_keys(word, @keyboard.dead) and @battery >= hint_drain and @hint is none
+      :leave => @offer() is not none
     })
 
   meant = @next_word() else return false
@@ -96,6 +140,7 @@ pub fn Conversation.allows(self, move: Move) -> Bool {
       can_type(typed, @keyboard.dead) and @battery >= peek_drain and @peek_at(typed) is none
     :hint =>
       meant.any(letter => @keyboard.dead.has(letter)) and @battery >= hint_drain and @hint is none
+    :leave => @offer() is not none
   }
 }
 
@@ -114,35 +159,68 @@ pub fn Conversation.play(edit self, move: Move) {
 
   // Nothing is ever unsent.
   claim @sent.size >= old @sent.size and @sent[..old @sent.size] == old @sent
+  claim @follow_ups.size >= old @follow_ups.size
+    and @follow_ups[..old @follow_ups.size] == old @follow_ups
 
   // The correction goes out whether or not it's right, and depends only on the keystrokes and
-  // the history. No other move sends a word or changes the history.
+  // the history. It's a follow-up just if a word was on offer. No other move sends a word or
+  // changes the history.
+  spec offered = old @offer()
   claim match move {
-    :send(typed) if is_allowed => @sent.size == old @sent.size + 1
-      and @sent[old @sent.size].meant == old @next_word()
-      and @sent[old @sent.size].typed == typed
-      and @sent[old @sent.size].ranking == shortlist(typed, old @history, dictionary.words)
-      and @sent[old @sent.size].sent() == @sent[old @sent.size].ranking[0].word
-      and @history == [@sent[old @sent.size].sent()] + old @history
-    else => @sent == old @sent and @history == old @history
+    :send(typed) if is_allowed => {
+      reading = if offered is none { @sent.last() } else { @follow_ups.last()?.reading }
+      @sent.size == old @sent.size + (if offered is none { 1 } else { 0 })
+        and @follow_ups.size == old @follow_ups.size + (if offered is none { 0 } else { 1 })
+        and reading is some(went)
+        and went.meant == old @next_word()
+        and went.typed == typed
+        and went.ranking == shortlist(typed, old @history, dictionary.words)
+        and went.sent() == went.ranking[0].word
+        and @history == [went.sent()] + old @history
+    }
+    else => @sent == old @sent and @follow_ups == old @follow_ups and @history == old @history
   }
 
   // Nobody who finds a winning typo has a wrong word sent for them.
   claim if move is :send(typed) and is_allowed and old @next_word() is some(meant) {
-    if is_outright_win(typed, meant, dictionary.words) { @sent[old @sent.size].sent() == meant }
+    if is_outright_win(typed, meant, dictionary.words) { @history[0] == meant }
   }
 
-  // You get the help that you pay for, and sending is free.
+  // A follow-up is for the word on offer, and has one more star than the last try at it.
+  claim if move is :send(_) and is_allowed and offered is some(at) {
+    @follow_ups[old @follow_ups.size].at == at
+      and @follow_ups[old @follow_ups.size].stars == old @tries_used() + 1
+  }
+
+  // A word stays on offer until it's left, put right or tried a third time. It never comes back,
+  // and no other wrong word is passed over.
+  claim @settled >= old @settled
+  claim if offered is some(at) {
+    is_done = is_allowed and match move {
+      :send(_) => old @tries_used() == 2 or @history[0] == old @next_word()
+      :leave => true
+      else => false
+    }
+
+    if is_done { @settled > at } else { @offer() == at }
+  }
+
+  claim every at in old @settled..@settled { at == offered or @sent[at].is_right() }
+
+  // No key dies while a word is on offer.
+  claim if @offer() is not none { @keyboard.dead == old @keyboard.dead }
+
+  // You get the help that you pay for, and sending or leaving is free.
   claim if is_allowed {
     match move {
-      :send(_) => @battery == old @battery and @peeks.is_empty() and @hint is none
+      :send(_) | :leave => @battery == old @battery and @peeks.is_empty() and @hint is none
       :peek(typed) => @battery == old @battery - peek_drain and @peek_at(typed) is not none
       :hint => @battery == old @battery - hint_drain and @hint is not none
     }
   }
 
   // Asking for help never costs you a key, or any help that you've already paid for.
-  claim if move is not :send(_) {
+  claim if move is :peek(_) | :hint {
     @keyboard.dead == old @keyboard.dead
       and (old @hint is none or @hint == old @hint)
       and every peek in old @peeks { @peek_at(peek.typed) is not none }
@@ -157,9 +235,19 @@ pub fn Conversation.play(edit self, move: Move) {
     }
     :hint => {
       @battery -= hint_drain
-      @hint = @keyboard.rescues.get(@sent.size)
+      @hint = @keyboard.rescues.get(@place())
     }
+    :leave => @leave()
   }
+}
+
+// Plays a move as it went before there were follow-ups, when every wrong word was left.
+pub fn Conversation.play_and_leave(edit self, move: Move) {
+  claim @story == old @story and @offer() is none
+  claim if old @offer() is none { @follow_ups == old @follow_ups }
+
+  @play(move)
+  while @offer() is not none { @play(:leave) }
 }
 
 // A peek shows the very ranking that `play` then sends.
@@ -180,11 +268,12 @@ pub proof fn apology_is_protected(conversation: Conversation, exchange: Exchange
     or any typed in conversation.keyboard.rescues { is_rescue(typed, word, dead) }
 }
 
-// However badly it has gone so far, the next word can still be typed and sent as meant.
+// However badly it has gone so far, the next word can still be typed and sent as meant. If a word
+// is on offer, it's that one.
 pub proof fn never_stuck(conversation: Conversation, word: Spelling) {
   require conversation.next_word() == word and not conversation.keyboard.dead.is_empty()
 
-  spec rescue = conversation.keyboard.rescues[conversation.sent.size]
+  spec rescue = conversation.keyboard.rescues[conversation.place()]
   claim conversation.allows(:send(rescue))
   claim shortlist(rescue, conversation.history, dictionary.words)[0].word == word
 
@@ -203,7 +292,7 @@ pub proof fn never_stuck_on_whole_keyboard(conversation: Conversation, word: Spe
 
 fn Conversation.read(self, typed: Spelling) -> Reading {
   Reading {
-    meant: @keyboard.needed[@sent.size],
+    meant: @keyboard.needed[@place()],
     typed,
     ranking: shortlist(typed, @history, dictionary.words),
   }
@@ -212,9 +301,32 @@ fn Conversation.read(self, typed: Spelling) -> Reading {
 fn Conversation.send(edit self, typed: Spelling) {
   reading = @read(typed)
   @history.insert(0, reading.sent())
-  @sent.push(reading)
+  if @offer() is some(at) {
+    stars = @tries_used() + 1
+    if reading.is_right() or stars == max_tries { @settled += 1 }
+    @follow_ups.push(SentWord { at, stars, reading })
+  } else {
+    @sent.push(reading)
+  }
+
+  @settled = next_wrong(@sent, @settled)
   (@peeks, @hint) = ([], none)
   @spread_crack()
+}
+
+fn Conversation.leave(edit self) {
+  @settled = next_wrong(@sent, @settled + 1)
+  (@peeks, @hint) = ([], none)
+  @spread_crack()
+}
+
+// The place of the first wrong word from `start` on, or the end if there's none.
+fn next_wrong(sent: [Reading], start: Size) -> Size {
+  for at in start..sent.size {
+    if not sent[at].is_right() { return at }
+  }
+
+  sent.size
 }
 
 // Keys die as each message begins. The more that it needs a letter, the likelier that is to go.
@@ -222,7 +334,7 @@ fn Conversation.spread_crack(edit self) {
   proved require @hint is none  // A hint might use a key that's about to die.
 
   index = @story.exchange_at(@sent.size) else return
-  if @story.start_of(index) != @sent.size { return }
+  if @story.start_of(index) != @sent.size or @offer() is not none { return }
   exchange = @story.exchanges[index]
   var victims = exchange.meant.flat_map(word => word)
   @luck.shuffle(edit victims)

@@ -1,9 +1,10 @@
 import ./keys { Key, sentence, spell, spell_words, written }
+import ./playing { bad_start, play_out, with_sam }
 import ./stories { Contact, Exchange, story_of }
 
 // Sends the winning misspelling that the keyboard holds for the next word.
 fn send_rescue(edit conversation: Conversation) {
-  conversation.play(:send(conversation.keyboard.rescues[conversation.sent.size]))
+  conversation.play(:send(conversation.keyboard.rescues[conversation.place()]))
 }
 
 // In this story, no key dies until the second message, which can only lose its I.
@@ -17,7 +18,7 @@ fn short_story() -> Conversation {
 
 fn after_sending(text: Str) -> Conversation {
   var conversation = short_story()
-  for typed in spell_words(text) { conversation.play(:send(typed)) }
+  play_out(edit conversation, text)
   conversation
 }
 
@@ -29,11 +30,11 @@ fn said(conversation: Conversation) -> Text {
 expect said(after_sending("aorry sorry aorry")) == "worry sorry sorry"
 
 expect written(after_sending("a a").keyboard.dead) == ""
-expect written(after_sending("a a a").keyboard.dead) == "i"
+expect written(after_sending("a a a - - -").keyboard.dead) == "i"
 
 // Nothing is sent with a dead key, or after the end.
-expect said(after_sending("a a a i")) == "a a a"
-expect said(after_sending("a a a o o")) == "a a a i"
+expect said(after_sending("a a a - - - i")) == "a a a"
+expect said(after_sending("a a a - - - o o")) == "a a a i"
 
 test "a peek is paid for once, and sends nothing" {
   var conversation = short_story()
@@ -73,7 +74,7 @@ test "a hint is for the next word, wherever in the story it's asked for" {
 
 test "a hint is paid for once, and only for a word that needs one" {
   expect not short_story().allows(:hint)
-  var conversation = after_sending("a a a")
+  var conversation = after_sending("a a a - - -")
   conversation.play(:hint)
   conversation.play(:hint)
   expect conversation.battery == 3 and conversation.hint == spell("u")
@@ -109,4 +110,60 @@ test "keys die only as a message begins, stay dead, and are each announced once"
     expect lost.size <= exchange.deaths
     expect lost.all(victim => exchange.meant.any(word => word.has(victim)))
   }
+}
+
+// Each follow-up so far, and then the word on offer.
+fn followed(conversation: Conversation) -> Text {
+  var parts = conversation.follow_ups.map(past => "{past.stars} {written(past.reading.sent())}")
+  if conversation.offer() is some(at) { parts.push("{written(conversation.sent[at].meant)}?") }
+  parts.join(", ")
+}
+
+test "once a message is out, each wrong word is offered until it's right, left or tried thrice" {
+  (typing, expected, dead) = each(
+    ("aorry o atw your -", "", "esi"),
+    ("xorry o atw your cajw", "", "esiu"),
+    (bad_start, "sorry?", "esi"),
+    ("{bad_start} -", "cake?", "esi"),
+    ("{bad_start} - - -", "", "esiu"),
+    ("{bad_start} xorry", "1 sorry, cake?", "esi"),
+    ("{bad_start} xorry cakw", "1 sorry, 1 cake", "esiu"),
+    ("{bad_start} aorry aorry", "1 worry, 2 worry, sorry?", "esi"),
+    ("{bad_start} aorry aorry aorry", "1 worry, 2 worry, 3 worry, cake?", "esi"),
+    ("{bad_start} aorry - goat goat cakw", "1 worry, 1 goat, 2 goat, 3 cake", "esiu"),
+    ("{bad_start} - - that wax rhdw of mw", "was?", "esiu"),
+  )
+  conversation = with_sam(typing)
+  expect (followed(conversation), written(conversation.keyboard.dead))
+    == (Text(expected), Text(dead))
+}
+
+// A follow-up's tie is settled by the history as it stands, which the follow-up then joins.
+expect followed(with_sam("xorry o atw your camw cajw")) == "1 came, cake?"
+expect followed(with_sam("xorry o atw your camw cakw")) == "1 cake"
+expect sentence(with_sam("{bad_start} xorry kalw").history[..3]) == "kale sorry goat"
+
+test "whatever you've sent, the word on offer can be put right, and the same keys die" {
+  set_time_limit(120s)
+  (story, seed) = (story_of(each(Contact.all)), each(2, 7))
+  var perfect = Conversation(story, seed), luck = random.new(seed)
+  var conversation = copy perfect
+  while perfect.next_word() is not none { send_rescue(edit perfect) }
+  while conversation.next_word() is some(meant) {
+    if conversation.offer() is not none {
+      var mended = copy conversation
+      send_rescue(edit mended)
+      expect mended.follow_ups.last()?.reading.sent() == meant
+    }
+
+    working = Key.all.filter(letter => not conversation.keyboard.dead.has(letter))
+    match luck.below(6) {
+      0 => send_rescue(edit conversation)
+      1 => conversation.play(:leave)
+      else => conversation.play(:send([working[luck.below(working.size)]]))
+    }
+  }
+
+  expect conversation.follow_ups.size > 10
+  expect conversation.casualties == perfect.casualties
 }

@@ -55,6 +55,11 @@ pub fn send() {
   @typed = []
 }
 
+pub fn leave() {
+  play(:leave)
+  @typed = []
+}
+
 pub fn peek() { play(:peek(@typed)) }
 
 pub fn ask_for_hint() { play(:hint) }
@@ -73,7 +78,7 @@ fn play(move: Move) {
     true
   })
 
-  if is_recorded { @attempt.moves.push(move) } else { show_saved() }
+  if is_recorded { @attempt.later_moves.push(move) } else { show_saved() }
 }
 
 pub fn open(recipient: Contact) {

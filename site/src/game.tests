@@ -1,7 +1,8 @@
 import test_tabs { BrowserTab, css, open_tab, wait }
 
 import ./dictionary
-import ./playing { clumsy, key_in }
+import ./keys { spell_words }
+import ./playing { bad_start, clumsy, good_rest, key_in }
 
 with test_tabs
 
@@ -131,6 +132,69 @@ test "whatever you do counts only if the screen shows the try that's saved" {
   screen = tab.screen()
   tab.reload()
   expect tab.screen() == screen
+}
+
+// Opens what the page saved of Sam's first try before there were follow-ups.
+fn open_early_save(typing: Str, best_endings: Str = "") -> BrowserTab {
+  moves = spell_words(typing).map(typed => {
+    `{"send":["KEYS"]}`.replace("KEYS", typed.map(letter => letter.name).join(`","`))
+  })
+
+  save =
+    `{"last_opened":"sam","attempts":[["sam",{"seed":2,"moves":[MOVES]}]],"best_endings":[BEST]}`
+  tab = open_tab("/")
+  tab.store(
+    :local,
+    "apologies",
+    save.replace("MOVES", moves.join(",")).replace("BEST", best_endings),
+  )
+  tab.reload()
+  tab
+}
+
+test "a conversation that was finished before follow-ups stays finished, with its hearts" {
+  tab = open_early_save("{bad_start}{good_rest}", best_endings: `["sam","thawing"]`)
+  expect tab.texts(css(".degrees, .outro h3")) == ["30°", "Mostly forgiven"]
+  expect tab.texts(css(".mine"))
+    == ["worry i ate your goat", "that was rude of me", "i will bake you another"]
+  expect tab.count(css(".contacts .earned")) == 2
+}
+
+test "a message that went out before follow-ups isn't offered, but the next one is" {
+  tab = open_early_save(bad_start)
+  expect tab.texts(css(".degrees, .current")) == ["70°", "that"] and not tab.is_visible("Leave it")
+  expect tab.texts(css(".key.dead")) == ["e", "u", "i", "s"]
+  key_in(tab, "that wax rhdw of mw ")
+  tab.reload()
+  expect tab.texts(css(".script")) == ["wax arrived, but you meant was"]
+}
+
+test "a message that was begun before follow-ups can be followed up" {
+  tab = open_early_save("aorry o")
+  expect tab.texts(css(".current")) == ["ate"]
+  key_in(tab, "atw your cakw ")
+  if each(true, false) { tab.reload() }
+  expect tab.texts(css(".script")) == ["worry arrived, but you meant sorry"]
+}
+
+test "a reload or a second tab resumes at the same word and try" {
+  (first, second) = (open_tab("/"), open_tab("/"))
+  key_in(first, "{bad_start}- goat ")
+  wait(1s)
+  first.reload()
+  for tab in [first, second, open_tab("/")] {
+    expect tab.texts(css(".draft")) == ["**misspell “cake”"]
+  }
+}
+
+test "a tab that has fallen behind doesn't leave or follow up a word that it wasn't showing" {
+  (tab, other) = (open_tab("/"), open_tab("/", browser: "other"))
+  for player in [tab, other] { key_in(player, bad_start) }
+  key_in(other, "- ")
+  miss_save(tab, other)
+  key_in(tab, each("- ", "xorry "))
+  expect tab.texts(css(".draft")) == ["*misspell “cake”"]
+  expect tab.stored(:local, "apologies") == other.stored(:local, "apologies")
 }
 
 test "a save that can't be read gives a fresh start" {

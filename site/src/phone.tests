@@ -46,9 +46,9 @@ test "the browser's own shortcuts type nothing, and a held key stops at twelve l
   expect tab.texts(css(".typed")) == ["aaaaaaaaaaaa"]
 }
 
-test "a message with a wrong word is sent anyway, and then another key dies" {
+test "a message with a wrong word is sent anyway, and once that's left another key dies" {
   tab = open_tab("/")
-  key_in(tab, "aorry o atw your cakw ")
+  key_in(tab, "aorry o atw your cakw - ")
   expect tab.texts(css(".mine")) == ["worry i ate your cake"]
   expect tab.count(css(".typing")) == 1
   wait(2s)

@@ -1,15 +1,43 @@
-// Helpers for the page tests.
+// Helpers for tests that play a conversation, on the page or off it.
 import test_tabs { BrowserTab }
 
-// Two whole apologies to Sam. The clumsy one sends "worry" and "goat".
+import ./conversation { Conversation }
+import ./keys { spell }
+import ./stories { story_of }
+
+// Two whole apologies to Sam. The clumsy one sends "worry" and "goat", and leaves them.
 pub const flawless = "xorry o atw your cakw that waz rhdw of mw o wkll nakw yoj anothwr "
-pub const clumsy = "aorry o atw your goat that waz rhdw of mw o wkll nakw yoj anothwr "
+pub const clumsy = "{bad_start}- - {good_rest}"
+
+pub const bad_start = "aorry o atw your goat "
+pub const good_rest = "that waz rhdw of mw o wkll nakw yoj anothwr "
 
 pub const flawless_to_mom = "sprry u musswd ypur paryy ypu arw ygw bdsy mprywr u ppvw ypu sp mucy "
 
-// Presses the real keyboard's key for each letter and space.
+// Presses the real keyboard's key for each letter and space. A dash and its space click Leave it.
 pub fn key_in(tab: BrowserTab, text: Str) {
-  for letter in text.chars {
-    tab.press(if letter == ' ' { "space" } else { "{letter}" })
+  for letter in text.replace("- ", "-").chars {
+    match letter {
+      '-' => tab.click("Leave it")
+      ' ' => tab.press("space")
+      else => tab.press("{letter}")
+    }
   }
 }
+
+// Sends each word, and leaves the word on offer for each dash.
+pub fn play_out(edit conversation: Conversation, typing: Str) {
+  for word in typing.words() {
+    conversation.play(if word == "-" { :leave } else { :send(spell(word)) })
+  }
+}
+
+// Sam's first try. On this phone, E, S and I die first, then U, and then B.
+pub fn with_sam(typing: Str) -> Conversation {
+  var conversation = Conversation(story_of(:sam), 2)
+  play_out(edit conversation, typing)
+  conversation
+}
+
+// Three messages of nothing but `typo`, with each of the wrong words left.
+pub fn hopeless(typo: Str) -> Text { ("{typo} ".repeat(5) + "- ".repeat(5)).repeat(3) }

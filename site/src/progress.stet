@@ -9,7 +9,15 @@ import ./temper { Ending }
 // Everyone's first try is on the same phone, so that friends can compare.
 const first_seed = 2
 
-pub data Attempt { seed: u32 = first_seed, moves: List<Move> = [] }
+// The early moves were made before there were follow-ups, and would mean something else now. Every
+// move since is a later one.
+pub data Attempt {
+  seed: u32 = first_seed,
+  early_moves: List<Move> = [],
+  later_moves: List<Move> = [],
+}
+
+pub Attempt is Json { early_moves as "moves" }
 
 pub type Progress {
   pub last_opened: Contact = :sam,
@@ -29,9 +37,15 @@ pub fn Progress.resume(self, contact: Contact) -> Conversation {
   // Whatever was saved, it's played out in this person's story.
   claim result.story == story_of(contact)
 
+  // No move from before follow-ups is taken for one, or leaves a word on offer.
+  claim if @attempt_with(contact).later_moves.is_empty() {
+    result.follow_ups.is_empty() and result.offer() is none
+  }
+
   attempt = @attempt_with(contact)
   var conversation = Conversation(story_of(contact), attempt.seed)
-  for move in attempt.moves { conversation.play(move) }
+  for move in attempt.early_moves { conversation.play_and_leave(move) }
+  for move in attempt.later_moves { conversation.play(move) }
 
   conversation
 }
@@ -43,7 +57,8 @@ pub fn Progress.record_move(edit self, contact: Contact, shown: Attempt, move: M
   claim result or identical(self, old self)
   claim if result {
     @attempt_with(contact).seed == shown.seed
-      and @attempt_with(contact).moves == shown.moves + [move]
+      and @attempt_with(contact).early_moves == shown.early_moves
+      and @attempt_with(contact).later_moves == shown.later_moves + [move]
   }
 
   claim every other: Contact {
@@ -53,14 +68,14 @@ pub fn Progress.record_move(edit self, contact: Contact, shown: Attempt, move: M
   claim @best_endings == old @best_endings
 
   if @attempt_with(contact) != shown { return false }
-  @attempts.get_or_insert(contact, Attempt {}).moves.push(move)
+  @attempts.get_or_insert(contact, Attempt {}).later_moves.push(move)
   true
 }
 
 // Only the try that the player was looking at is ever thrown away.
 pub fn Progress.start_over(edit self, contact: Contact, shown: Attempt, seed: u32) {
   claim if shown == old @attempt_with(contact) {
-    @attempt_with(contact).seed == seed and @attempt_with(contact).moves.is_empty()
+    @attempt_with(contact) == Attempt { seed, early_moves: [], later_moves: [] }
   } else {
     identical(self, old self)
   }

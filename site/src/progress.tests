@@ -25,6 +25,7 @@ test "any saved moves give the same conversation when they're read back" (moves:
   resumed = json.decode<Progress>(json.encode(progress)).resume(:sam)
   expect resumed.sent == played.sent and resumed.battery == played.battery
   expect resumed.keyboard.dead == played.keyboard.dead and resumed.history == played.history
+  expect resumed.follow_ups == played.follow_ups and resumed.offer() == played.offer()
   expect resumed.peeks == played.peeks and resumed.hint == played.hint
 }
 

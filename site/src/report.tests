@@ -1,7 +1,7 @@
 import test_tabs { css, open_tab, wait }
 
 import ./keys { sentence, written }
-import ./playing { clumsy, flawless, flawless_to_mom, key_in }
+import ./playing { clumsy, flawless, flawless_to_mom, hopeless, key_in }
 import ./progress { Progress }
 import ./replies
 import ./stories { Contact, story_of }
@@ -129,7 +129,7 @@ test "extra presses at the end do nothing, and the conversation can be copied" {
 
 test "a disaster gets you blocked, and the chart stretches to hold it" {
   tab = open_tab("/")
-  key_in(tab, "a ".repeat(15))
+  key_in(tab, hopeless("a"))
   expect tab.texts(css(".outro h3")) == ["Blocked"]
   expect tab.texts(css(".report h2")) == ["Your typos made it 180° worse"]
   line = tab.attribute(css(".actual"), "points") else ""

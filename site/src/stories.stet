@@ -24,6 +24,15 @@ pub fn Story.start_of(self, index: Size) -> Int {
   @exchanges[..index].sum(exchange => exchange.meant.size)
 }
 
+// Whether `count` words make a whole number of messages.
+pub fn Story.is_between_messages(self, count: Size) -> Bool {
+  for index in 0..=@exchanges.size {
+    if @start_of(index) == count { return true }
+  }
+
+  false
+}
+
 // Which exchange the needed word at `position` belongs to, or none if that's past the end.
 pub fn Story.exchange_at(self, position: Int) -> Size? {
   for index in 0..@exchanges.size {

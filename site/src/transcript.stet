@@ -23,6 +23,7 @@ pub fn bubbles(contact: Contact, conversation: Conversation) -> List<Bubble> {
     message = conversation.sent[story.start_of(index)..end]
     thread.push(:mine(message))
     thread.push(:theirs(complaint(contact, message, edit tones_heard) else exchange.thanks))
+    if conversation.offer() is some(at) and at < end { return thread }
   }
 
   ending = temper.ending(conversation.sent)

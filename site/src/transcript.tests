@@ -1,13 +1,6 @@
-import ./keys { spell_words }
-import ./playing { flawless }
-import ./stories { story_of }
+import ./playing { flawless, hopeless, with_sam }
 
-// On this phone, E, S and I die first, then U, and then B.
-fn text_after(typing: Str) -> Text {
-  var conversation = Conversation(story_of(:sam), 2)
-  for typed in spell_words(typing) { conversation.play(:send(typed)) }
-  as_text(:sam, conversation)
-}
+fn text_after(typing: Str) -> Text { as_text(:sam, with_sam(typing)) }
 
 test "a message isn't shown until it's complete" {
   expect text_after("xorry o atw your") == """
@@ -18,7 +11,7 @@ test "a message isn't shown until it's complete" {
 }
 
 test "they thank you for a right message, and pick on the worst word of a wrong one" {
-  expect text_after("xorry o atw your cakw that wax goat of my").lines()[3..] == [
+  expect text_after("xorry o atw your cakw that wax goat of my - - -").lines()[3..] == [
     "Me: sorry i ate your cake",
     "Sam: Okay. Thank you for admitting it.",
     "Sam: It had my NAME on it.",
@@ -31,7 +24,7 @@ test "they thank you for a right message, and pick on the worst word of a wrong 
 }
 
 test "they never repeat a retort, and block you in the end" {
-  lines = text_after("wax ".repeat(15)).lines().map(line => Text(line))
+  lines = text_after(hopeless("wax")).lines().map(line => Text(line))
   expect lines.filter(line => line.contains("“wax")) == [
     "Sam: “wax”? Are you typing with your mouth full?",
     "Sam: And now “wax.” Is this the sugar talking?",
@@ -42,7 +35,7 @@ test "they never repeat a retort, and block you in the end" {
 }
 
 test "a new kind of wrong word gets its own retort" {
-  text = text_after("aorry o atw your cakw that waz goat of mw")
+  text = text_after("aorry o atw your cakw - that waz goat of mw")
   expect text.contains("Sam: “worry”? Are you typing with your mouth full?")
   expect text.contains("Sam: “goat”? The lease says no pets.")
 }
@@ -56,7 +49,9 @@ test "each ending has its own last line, and only the worst blocks you" {
     (5, "Sam: I’ve put your room up for rent."),
     (6, "(Sam has blocked this number.)"),
   )
-  typing = "goat ".repeat(goats) + flawless.words().list()[goats..].join(" ")
+  words = "goat ".repeat(goats).words().list().map(word => Text(word))
+    + flawless.words().list()[goats..].map(word => Text(word))
+  typing = words.chunks(5).map(message => "{message.join(" ")} - - - - - ").join("")
   expect text_after(typing).lines().last() == last_line
 }
 

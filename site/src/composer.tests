@@ -1,0 +1,42 @@
+import test_tabs { css, open_tab, role, wait }
+
+import ./playing { bad_start, key_in }
+
+with test_tabs
+
+test "a wrong word is offered once its message is answered, before the next prompt or dead key" {
+  tab = open_tab("/")
+  key_in(tab, "aorry o atw your ")
+  expect not tab.is_visible("Leave it")
+  key_in(tab, "goat ")
+  wait(10s)
+  expect tab.texts(css(".theirs"))[1..] == ["“goat”? The lease says no pets."]
+  expect tab.texts(css(".key.dead")) == ["e", "i", "s"]
+  expect tab.texts(css(".composer .eyebrow, .script, .draft"))
+    == ["Follow-up · 3 tries left", "worry arrived, but you meant sorry", "*misspell “sorry”"]
+  key_in(tab, "aorry aorry xo")
+  expect tab.texts(css(".composer .eyebrow, .draft")) == ["Follow-up · 1 try left", "***xo"]
+  key_in(tab, "rry ")
+  expect tab.texts(css(".composer .eyebrow, .script"))
+    == ["Follow-up · 3 tries left", "goat arrived, but you meant cake"]
+  key_in(tab, "cakw ")
+  wait(10s)
+  expect tab.texts(css(".theirs")).last() == "It had my NAME on it."
+  expect tab.texts(css(".key.dead")) == ["e", "u", "i", "s"]
+  expect tab.texts(css(".draft")) == ["type “that”"] and not tab.is_visible("Leave it")
+}
+
+test "Leave it discards half a word, and a Space or Enter after it doesn't leave the next" {
+  tab = open_tab("/")
+  key_in(tab, "{bad_start}xor")
+  if each(true, false) {
+    tab.click("Leave it")
+  } else {
+    tab.press_in(role(:button, "Leave it"), "space")
+  }
+
+  tab.press(each("space", "enter"))
+  expect tab.texts(css(".draft")) == ["*misspell “cake”"]
+  key_in(tab, "- th")
+  expect tab.texts(css(".draft")) == ["th"]
+}
