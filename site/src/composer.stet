@@ -4,6 +4,7 @@ import ./game
 import ./keypad
 import ./keys { Spelling, written }
 import ./misspellings
+import ./temper
 import ./thread { Words }
 import ./transcript
 
@@ -79,7 +80,9 @@ view Script() {
 view Offer(wrong: Reading) {
   tries_left = max_tries - game.chat.tries_used()
 
-  <p class="eyebrow">"Follow-up · {tries_left.with_noun("try", "tries")} left"</p>
+  <p class="eyebrow">
+    "Follow-up · {tries_left.with_noun("try", "tries")} left · {temper.change(wrong)}° to win back"
+  </p>
   <p class="script">
     <span class="typo">{written(wrong.sent())}</span>
     <small>" arrived, but you meant "</small>

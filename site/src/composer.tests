@@ -12,13 +12,17 @@ test "a wrong word is offered once its message is answered, before the next prom
   wait(10s)
   expect tab.texts(css(".theirs"))[1..] == ["“goat”? The lease says no pets."]
   expect tab.texts(css(".key.dead")) == ["e", "i", "s"]
-  expect tab.texts(css(".composer .eyebrow, .script, .draft"))
-    == ["Follow-up · 3 tries left", "worry arrived, but you meant sorry", "*misspell “sorry”"]
+  expect tab.texts(css(".composer .eyebrow, .script, .draft")) == [
+    "Follow-up · 3 tries left · 8° to win back",
+    "worry arrived, but you meant sorry",
+    "*misspell “sorry”",
+  ]
   key_in(tab, "aorry aorry xo")
-  expect tab.texts(css(".composer .eyebrow, .draft")) == ["Follow-up · 1 try left", "***xo"]
+  expect tab.texts(css(".composer .eyebrow, .draft"))
+    == ["Follow-up · 1 try left · 8° to win back", "***xo"]
   key_in(tab, "rry ")
   expect tab.texts(css(".composer .eyebrow, .script"))
-    == ["Follow-up · 3 tries left", "goat arrived, but you meant cake"]
+    == ["Follow-up · 3 tries left · 14° to win back", "goat arrived, but you meant cake"]
   key_in(tab, "cakw ")
   wait(10s)
   expect tab.texts(css(".theirs")).last() == "It had my NAME on it."

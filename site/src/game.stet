@@ -71,7 +71,7 @@ fn play(move: Move) {
   @chat.play(move)
 
   (recipient, shown) = (@contact, @attempt)
-  ending = if @is_over { some(temper.ending(@chat.sent)) } else { none }
+  ending = temper.ending(@chat)
   is_recorded = @saved.change(it => {
     if not it.record_move(recipient, shown, move) { return false }
     if ending is some(reached) { it.record_ending(recipient, reached) }

@@ -19,7 +19,7 @@ action copy_conversation() {
 }
 
 pub view Outro() {
-  ending = temper.ending(game.chat.sent)
+  ending = temper.ending(game.chat) else panic("the apology isn't over")
 
   <div class="outro" role="group" aria-label="How it ended" tabindex="-1" autofocus>
     <h3><Hearts ending={ending}/> {ending.title}</h3>

@@ -137,6 +137,32 @@ test "a disaster gets you blocked, and the chart stretches to hold it" {
   expect tab.attribute(css("[aria-selected=true] .mouth"), "d") == "M19 35Q24 28 29 35"
 }
 
+test "there's no farewell, report or heart while the last word is on offer, even after a reload" {
+  tab = open_tab("/")
+  key_in(tab, flawless.replace("anothwr", "clown"))
+  if each(true, false) { tab.reload() }
+  wait(10s)
+  expect tab.texts(css(".degrees, .composer .eyebrow, .current"))
+    == ["24°", "Follow-up · 3 tries left · 20° to win back", "another"]
+  expect tab.texts(css(".theirs")).last() == "“clown.” On my birthday."
+  expect tab.count(css(".report, .outro, .earned")) == 0 and tab.is_visible("Sam Roommate")
+  key_in(tab, "anothwr ")
+  wait(10s)
+  expect tab.texts(css(".degrees, .outro h3")) == ["4°", "Mostly forgiven"]
+  expect tab.texts(css(".theirs")).last() == "I think that was an apology? You’re on dishes."
+  expect tab.count(css(".report")) == 1 and tab.count(css(".contacts .earned")) == 2
+}
+
+test "leaving the last word on offer ends the apology, and records how" {
+  tab = open_tab("/")
+  key_in(tab, "xorry o atw your cakw that waz rhdw of mw {"clown ".repeat(5)}")
+  expect tab.texts(css(".degrees")) == ["120°"] and tab.is_visible("Sam Roommate")
+  key_in(tab, "o - - - - ")
+  expect tab.texts(css(".degrees, .outro h3")) == ["100°", "Blocked"]
+  tab.reload()
+  expect tab.is_visible("Sam Blocked")
+}
+
 test "a finished conversation is all there when you come back to it" {
   tab = open_tab("/")
   key_in(tab, flawless)

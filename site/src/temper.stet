@@ -1,5 +1,5 @@
 // How angry they are, in degrees, and how it all ends.
-import ./conversation { Conversation, Reading }
+import ./conversation { Conversation, Reading, SentWord }
 import ./dictionary { Tone }
 
 // Each right word cools them by this much, and they start just hot enough to need every one.
@@ -18,9 +18,18 @@ pub fn change(reading: Reading) -> Int {
   if reading.is_right() { -cooling } else { heat(dictionary.tone_of(reading.sent())) }
 }
 
+// A right follow-up takes back what the wrong word added, and any other word counts for itself.
+pub fn change_by(word: SentWord, sent: [Reading]) -> Int {
+  if word.stars > 0 and word.reading.is_right() {
+    -change(sent[word.at])
+  } else {
+    change(word.reading)
+  }
+}
+
 pub fn at_start(needed: Size) -> Int { needed * cooling }
 
-// Their temper once `sent` has gone out, in an apology of `needed` words.
+// Their temper once `sent` has gone out, in an apology of `needed` words, leaving follow-ups aside.
 pub fn after(sent: [Reading], needed: Size) -> Int {
   // It only falls as fast as you'd planned while every word is right.
   claim result >= (needed - sent.size) * cooling
@@ -33,7 +42,21 @@ pub fn after(sent: [Reading], needed: Size) -> Int {
 }
 
 pub fn now(conversation: Conversation) -> Int {
-  after(conversation.sent, conversation.keyboard.needed.size)
+  spec sent = conversation.sent
+  spec needed = conversation.keyboard.needed.size
+  claim result
+    == after(sent, needed) + conversation.follow_ups.sum(past => {
+      if past.reading.is_right() { -change(sent[past.at]) } else { change(past.reading) }
+    })
+
+  // Follow-ups can't be farmed. At best, the wrong words add nothing, and only the words that were
+  // right the first time cool them.
+  claim result >= (needed - sent.count(reading => reading.is_right())) * cooling
+
+  var degrees = after(conversation.sent, conversation.keyboard.needed.size)
+  for past in conversation.follow_ups { degrees += change_by(past, conversation.sent) }
+
+  degrees
 }
 
 // The endings go from best to worst.
@@ -45,12 +68,18 @@ pub table Ending | title: Str                  | hearts: Int {
   blocked        | "Blocked"                   | 0
 }
 
-pub fn ending(sent: [Reading]) -> Ending {
-  claim (result == :forgiven) == every reading in sent { reading.ranking[0].word == reading.meant }
-  claim (result == :forgiven) == (after(sent, sent.size) == 0)
-  claim (result == :blocked) == (after(sent, sent.size) >= 100)
+// There's no ending while a word is still to be sent or on offer.
+pub fn ending(conversation: Conversation) -> Ending? {
+  spec is_over =
+    conversation.sent.size == conversation.keyboard.needed.size and conversation.offer() is none
+  claim (result is not none) == is_over
+  claim (result == :forgiven)
+    == (is_over and every reading in conversation.sent { reading.ranking[0].word == reading.meant })
+  claim (result == :forgiven) == (is_over and now(conversation) == 0)
+  claim (result == :blocked) == (is_over and now(conversation) >= 100)
 
-  (start, end) = (at_start(sent.size), after(sent, sent.size))
+  if conversation.next_word() is not none { return none }
+  (start, end) = (at_start(conversation.sent.size), now(conversation))
   if end == 0 { return :forgiven }
   if end >= boiling_point { return :blocked }
   if end > start { return :worse }

@@ -1,19 +1,19 @@
-import ./autocorrect { Candidate }
 import ./keys { spell, spell_words }
+import ./playing { bad_start, good_rest, play_out, with_sam }
+import ./stories { Exchange, Story }
 
-// An apology of fifteen sorries, which begins with these words in their place.
-fn apology(mistakes: Str) -> List<Reading> {
+// An apology of fifteen sorries, which begins with these words in their place, and leaves them.
+fn apology(mistakes: Str) -> Conversation {
+  exchange = Exchange { prompt: "", deaths: 0, meant: List.filled(15, spell("sorry")), thanks: "" }
+  var conversation = Conversation(Story { scene: "", history: [], exchanges: [exchange] }, 1)
   var words = spell_words(mistakes)
   words.grow_by(15 - words.size, spell("sorry"))
-  words.map(word => Reading {
-    meant: spell("sorry"),
-    typed: word,
-    ranking: [Candidate { word, cost: 0, staleness: 0 }],
-  })
+  for word in words { conversation.play_and_leave(:send(word)) }
+  conversation
 }
 
 expect after([], 15) == 60
-expect after(apology("worry")[..3], 15) == 60
+expect after(apology("worry").sent[..3], 15) == 60
 
 test "each ending comes at its own temper" {
   (mistakes, degrees, expected) = each(
@@ -26,8 +26,46 @@ test "each ending comes at its own temper" {
     ("pest pest pest pest", 96, Ending.worse),
     ("pest pest pest goat worry", 102, Ending.blocked),
   )
-  expect after(apology(mistakes), 15) == degrees
+  expect now(apology(mistakes)) == degrees
   expect ending(apology(mistakes)) == expected
 }
 
 expect Ending.all.map(reached => reached.hearts) == [3, 2, 1, 0, 0]
+
+// Their temper after `start`, and then after each word or dash of `typing`.
+fn tempers(start: Str, typing: Str) -> List<Int> {
+  var conversation = with_sam(start)
+  var degrees: List<Int> = [now(conversation)]
+  for word in typing.words() {
+    play_out(edit conversation, word)
+    degrees.push(now(conversation))
+  }
+
+  degrees
+}
+
+test "a right follow-up takes back the first wrong word's heat, and a wrong one adds its own" {
+  expect tempers(bad_start, "xorry cakw") == [70, 62, 48]
+  expect tempers(bad_start, "aorry aorry aorry -") == [70, 78, 86, 94, 94]
+  expect tempers(bad_start, "clown goat xorry aorry cakw") == [70, 90, 104, 96, 104, 90]
+  expect tempers("xorry o atw your camw", "cajw cakw") == [52, 60, 52]
+}
+
+test "the ending waits until nothing is on offer, and only the final temper blocks you" {
+  two_messages = "xorry o atw your cakw that waz rhdw of mw"
+  (one_clown, five_clowns) =
+    ("{two_messages} o wkll nakw yoj clown", "{two_messages} {"clown ".repeat(5)}")
+  cases: List<(Text, Int, Ending?)> = [
+    ("{bad_start} xorry cakw {good_rest}", 8, :thawing),
+    ("{bad_start} aorry aorry aorry - {good_rest}", 54, :sore),
+    (one_clown, 24, none),
+    ("{one_clown} anothwr", 4, :thawing),
+    (five_clowns, 120, none),
+    ("{five_clowns} o - - -", 100, none),
+    ("{five_clowns} o - - - -", 100, :blocked),
+    ("{five_clowns} o wkll - - -", 80, :worse),
+  ]
+  (typing, degrees, expected) = each(cases)
+  conversation = with_sam(typing)
+  expect (now(conversation), ending(conversation)) == (degrees, expected)
+}

@@ -26,7 +26,7 @@ pub fn bubbles(contact: Contact, conversation: Conversation) -> List<Bubble> {
     if conversation.offer() is some(at) and at < end { return thread }
   }
 
-  ending = temper.ending(conversation.sent)
+  ending = temper.ending(conversation) else panic("the apology isn't over")
   thread.push(:theirs(replies.farewell(contact, ending)))
   if ending == :blocked {
     thread.push(:notice("{contact.title} has blocked this number."))
