@@ -25,6 +25,9 @@ test "a wrong word is offered once its message is answered, before the next prom
     == ["Follow-up · 3 tries left · 14° to win back", "goat arrived, but you meant cake"]
   key_in(tab, "cakw ")
   wait(10s)
+  expect tab.texts(css(".mine"))[1..] == ["*worry", "**worry", "***sorry", "*cake"]
+  expect tab.texts(css(".mine .typo")) == ["worry", "goat", "*worry", "**worry"]
+  expect tab.count(css(".theirs")) == 7
   expect tab.texts(css(".theirs")).last() == "It had my NAME on it."
   expect tab.texts(css(".key.dead")) == ["e", "u", "i", "s"]
   expect tab.texts(css(".draft")) == ["type “that”"] and not tab.is_visible("Leave it")

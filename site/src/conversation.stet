@@ -30,6 +30,8 @@ pub fn Reading.is_right(self) -> Bool { @sent() == @meant }
 // A try at the apology's word in place `at`. The first has no stars, and each follow-up one more.
 pub data SentWord { at: Size, stars: Size, reading: Reading }
 
+pub fn SentWord.starred(self) -> Text { "*".repeat(@stars) + keys.written(@reading.sent()) }
+
 pub type Conversation {
   pub readonly story: Story,
   pub readonly keyboard: Keyboard,

@@ -1,4 +1,4 @@
-// What each person says to a wrong word, and how they sign off.
+// What each person says to a wrong word and to a follow-up, and how they sign off.
 import ./dictionary { Tone }
 import ./stories { Contact }
 import ./temper { Ending }
@@ -51,6 +51,103 @@ pub table weary_retorts(contact: Contact) -> (Str, Str) {
   :pruitt => ("“*”? IS THIS A CODE", "I AM READING “*” ALOUD AT THE NEXT MEETING")
   :priya  => ("“*.” screenshotting this", "“*.” the group chat is screaming")
   :alex   => ("“*.” Are you even looking at the screen?", "“*.” Beautiful. Put it on my tombstone.")
+}
+
+// How a follow-up lands. It's the same again if that word was already sent for the one you meant.
+pub type Outcome = put_right | newly_wrong | same_again
+
+// They take these in turn, so no answer to a follow-up comes twice running.
+pub table comebacks(contact: Contact, outcome: Outcome) -> [Str; 3] {
+  :sam    | :put_right   => [
+    "Oh. “*.” Yeah, that makes more sense.",
+    "“*.” See? You CAN do it.",
+    "Fine. “*.” That’s one crumb of respect.",
+  ]
+  :sam    | :newly_wrong => [
+    "“*”?? That was the CORRECTION?",
+    "Oh good, now it’s “*.” Much clearer.",
+    "“*.” Lick the screen and try again.",
+  ]
+  :sam    | :same_again  => [
+    "You already said “*.” The star doesn’t help.",
+    "“*” again. So you meant it.",
+    "Stop trying to make “*” happen.",
+  ]
+  :mom    | :put_right   => [
+    "Oh, “*”! I’ll call your aunt back.",
+    "“*.” There’s my good speller.",
+    "“*,” yes. I knew that college would pay off.",
+  ]
+  :mom    | :newly_wrong => [
+    "Now it says “*,” dear. Is that better?",
+    "“*”? What is the little star for? Is it a kiss?",
+    "I looked up “*” and now I need to sit down.",
+  ]
+  :mom    | :same_again  => [
+    "Yes, I got “*” the first time, dear.",
+    "“*” again? Should I turn it off and on?",
+    "You keep saying “*.” You did this when you were two.",
+  ]
+  :okafor | :put_right   => [
+    "“*.” The record has been amended.",
+    "“*.” Meets expectations.",
+    "“*.” I have recalled my email to Legal.",
+  ]
+  :okafor | :newly_wrong => [
+    "“*.” Your revision has introduced new errors.",
+    "“*.” Please stop pivoting.",
+    "“*.” I will add it to the agenda.",
+  ]
+  :okafor | :same_again  => [
+    "“*.” Per your last message, yes.",
+    "“*,” again. I admire the consistency, if nothing else.",
+    "We have already circled back to “*.”",
+  ]
+  :pruitt | :put_right   => [
+    "“*”. WAS THAT SO HARD",
+    "OH. “*”. I HAVE PUT DOWN THE HOSE",
+    "“*” IS ACCEPTABLE. DO NOT GET COCKY",
+  ]
+  :pruitt | :newly_wrong => [
+    "NOW IT IS “*”? PICK A STORY",
+    "“*”? YOU TYPE LIKE YOU PARK",
+    "“*” HAS BEEN ADDED TO THE BINDER",
+  ]
+  :pruitt | :same_again  => [
+    "I HEARD “*” THE FIRST TIME",
+    "“*” AGAIN. IT COMES BACK LIKE CRABGRASS",
+    "SAY “*” ONCE MORE AND THE SPRINKLERS GO ON",
+  ]
+  :priya  | :put_right   => [
+    "ohhh “*.” ok deleting my reply",
+    "“*.” look at you, editing. where was this yesterday",
+    "“*”!! dev owes me five dollars",
+  ]
+  :priya  | :newly_wrong => [
+    "“*”?? babe that’s not better",
+    "“*.” the sequel nobody asked for",
+    "“*.” someone take the mic away",
+  ]
+  :priya  | :same_again  => [
+    "“*” again. you’re doing the toast thing",
+    "not “*” getting an encore",
+    "“*.” yes. we ALL heard",
+  ]
+  :alex   | :put_right   => [
+    "“*.” Oh. That’s almost sweet.",
+    "“*.” So you can fix things when you want to.",
+    "“*.” Fine. I’m unpacking one sock.",
+  ]
+  :alex   | :newly_wrong => [
+    "“*.” You had time to think, and you chose that.",
+    "“*”? Even the waiter winced.",
+    "Now it’s “*.” You never could commit.",
+  ]
+  :alex   | :same_again  => [
+    "“*,” again. Our therapist calls this a pattern.",
+    "You remembered “*.” But not the date.",
+    "Still “*.” At least you’re faithful to something.",
+  ]
 }
 
 pub table farewell(contact: Contact, ending: Ending) -> Str {

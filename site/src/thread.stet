@@ -26,6 +26,9 @@ pub view Thread() {
         match bubble {
           :theirs(text) => <li class="bubble theirs">{text}</li>
           :mine(message) => <li class="bubble mine"><Words message={message}/></li>
+          :follow_up(word) => <li class="bubble mine">
+            <span class.typo={not word.reading.is_right()}>{word.starred()}</span>
+          </li>
           :notice(text) => <li class="aside">{text}</li>
         }
       }

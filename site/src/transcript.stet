@@ -1,28 +1,33 @@
 // A conversation as it reads on the screen.
-import ./conversation { Conversation, Reading }
+import ./conversation { Conversation, Reading, SentWord }
 import ./dictionary { Tone }
 import ./keys { Key }
-import ./replies
+import ./replies { Outcome }
 import ./stories { Contact }
 import ./temper
 
-pub type Bubble = theirs(Text) | mine(List<Reading>) | notice(Text)
+pub type Bubble = theirs(Text) | mine(List<Reading>) | follow_up(SentWord) | notice(Text)
 
 // A message appears once its last word has been corrected.
 pub fn bubbles(contact: Contact, conversation: Conversation) -> List<Bubble> {
   story = conversation.story
   var thread: List<Bubble> = [:notice(story.scene)]
-  var tones_heard = List<Tone>()
+  var tones_heard = List<Tone>(), outcomes = List<Outcome>()
   for index, exchange in story.exchanges {
     thread.push(:theirs(exchange.prompt))
     lost = conversation.casualties[index]
     if not lost.is_empty() { thread.push(:notice(obituary(lost))) }
 
-    end = story.start_of(index + 1)
+    (start, end) = (story.start_of(index), story.start_of(index + 1))
     if conversation.sent.size < end { return thread }
-    message = conversation.sent[story.start_of(index)..end]
+    message = conversation.sent[start..end]
     thread.push(:mine(message))
     thread.push(:theirs(complaint(contact, message, edit tones_heard) else exchange.thanks))
+    for past in conversation.follow_ups.filter(word => start <= word.at < end) {
+      thread.push(:follow_up(past))
+      thread.push(:theirs(comeback(contact, conversation, past, edit outcomes)))
+    }
+
     if conversation.offer() is some(at) and at < end { return thread }
   }
 
@@ -66,11 +71,38 @@ fn complaint(contact: Contact, message: [Reading], edit tones_heard: List<Tone>)
   retort.replace("*", keys.written(worst.sent()))
 }
 
+fn outcome_of(conversation: Conversation, follow_up: SentWord) -> Outcome {
+  if follow_up.reading.is_right() { return :put_right }
+  word = follow_up.reading.sent()
+  is_repeat = conversation.sent[follow_up.at].sent() == word
+    or conversation.follow_ups.any(
+      past => past.at == follow_up.at
+        and past.stars < follow_up.stars
+        and past.reading.sent() == word
+    )
+  if is_repeat { :same_again } else { :newly_wrong }
+}
+
+// Their answer to a follow-up. `outcomes` has how the earlier ones landed.
+fn comeback(
+  contact: Contact,
+  conversation: Conversation,
+  follow_up: SentWord,
+  edit outcomes: List<Outcome>,
+) -> Text {
+  outcome = outcome_of(conversation, follow_up)
+  lines = replies.comebacks(contact, outcome)
+  line = lines[outcomes.count(earlier => earlier == outcome) % lines.size]
+  outcomes.push(outcome)
+  line.replace("*", keys.written(follow_up.reading.sent()))
+}
+
 // The conversation as plain text, to paste to a friend.
 pub fn as_text(contact: Contact, conversation: Conversation) -> Text {
   lines = bubbles(contact, conversation).map(bubble => match bubble {
     :theirs(text) => "{contact.title}: {text}"
     :mine(message) => "Me: {keys.sentence(message.map(reading => reading.sent()))}"
+    :follow_up(word) => "Me: {word.starred()}"
     :notice(text) => "({text})"
   })
 

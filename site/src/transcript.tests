@@ -1,4 +1,5 @@
-import ./playing { flawless, hopeless, with_sam }
+import ./playing { bad_start, flawless, hopeless, with_sam }
+import ./stories { story_of }
 
 fn text_after(typing: Str) -> Text { as_text(:sam, with_sam(typing)) }
 
@@ -57,4 +58,71 @@ test "each ending has its own last line, and only the worst blocks you" {
 
 test "every retort quotes the wrong word" {
   expect replies.retort(each(Contact.all), each(Tone.all)).contains("“*")
+}
+
+test "each follow-up is its own bubble with its own answer, and the next prompt waits for them" {
+  expect text_after("{bad_start} xorry").lines()[3..] == [
+    "Me: worry i ate your goat",
+    "Sam: “goat”? The lease says no pets.",
+    "Me: *sorry",
+    "Sam: Oh. “sorry.” Yeah, that makes more sense.",
+  ]
+  expect text_after("{bad_start} xorry cakw that worry rhdw of mw waz").lines()[7..] == [
+    "Me: *cake",
+    "Sam: “cake.” See? You CAN do it.",
+    "Sam: It had my NAME on it.",
+    "(Your U key died.)",
+    "Me: that worry rude of me",
+    "Sam: “worry”? Are you typing with your mouth full?",
+    "Me: *was",
+    "Sam: Fine. “was.” That’s one crumb of respect.",
+    "Sam: So what are you going to do about it?",
+    "(Your B key died.)",
+  ]
+}
+
+test "a wrong follow-up is the same again only if it was already sent for that word" {
+  expect text_after("{bad_start} aorry goat aorry worry worry clown").lines()[5..17] == [
+    "Me: *worry",
+    "Sam: You already said “worry.” The star doesn’t help.",
+    "Me: **goat",
+    "Sam: “goat”?? That was the CORRECTION?",
+    "Me: ***worry",
+    "Sam: “worry” again. So you meant it.",
+    "Me: *worry",
+    "Sam: Oh good, now it’s “worry.” Much clearer.",
+    "Me: **worry",
+    "Sam: Stop trying to make “worry” happen.",
+    "Me: ***clown",
+    "Sam: “clown.” Lick the screen and try again.",
+  ]
+}
+
+test "every answer to a follow-up is a line of its own, and quotes the word" {
+  lines = Contact.all.flat_map(
+    contact => Outcome.all.flat_map(
+      outcome => replies.comebacks(contact, outcome).map(line => Text(line))
+    )
+  )
+  expect Set.of(lines).size == 54 and lines.all(line => line.contains("“*"))
+}
+
+test "a move only adds to the thread, and nobody gives the same answer twice running" {
+  set_time_limit(120s)
+  contact = each(Contact.all)
+  var conversation = Conversation(story_of(contact), 2), thread = List<Bubble>()
+
+  // No first try kills Z, so this sends one wrong word as often as it can be sent.
+  while conversation.next_word() is not none {
+    conversation.play(:send([:z]))
+    if conversation.tries_used() == 0 {
+      longer = bubbles(contact, conversation)
+      expect longer[..thread.size] == thread
+      thread = longer
+    }
+  }
+
+  expect conversation.follow_ups.size >= 42
+  answers = thread.filter(bubble => bubble is :theirs(_))
+  for at in 1..answers.size { expect answers[at] != answers[at - 1] }
 }
