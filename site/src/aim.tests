@@ -1,6 +1,6 @@
 import test_tabs { css, open_tab }
 
-import ./playing { key_in }
+import ./playing { bad_start, key_in }
 
 with test_tabs
 
@@ -51,4 +51,17 @@ test "a word that's sent moves to the front of those that win ties" {
   tab = open_tab("/")
   key_in(tab, "xorry kalw ")
   expect tab.texts(css(".recent")) == ["Ties go to: kale, sorry, worry, fake, nude"]
+}
+
+test "the lookalikes, the lit keys and the running cost are for the word on offer" {
+  tab = open_tab("/")
+  key_in(tab, bad_start)
+  expect tab.texts(css(".lookalikes"))[0].starts_with("Watch out for worry, ")
+  expect tab.texts(css(".key.target, .total")) == ["s", "= 10"]
+  key_in(tab, "xorry cak")
+  expect tab.texts(css(".lookalikes"))[0].contains("came")
+  expect tab.texts(css(".key.target, .total")) == ["e", "= 2"]
+  expect tab.texts(css(".key")).filter(label => label.ends_with(" 1")) == ["w 1", "r 1", "d 1"]
+  expect tab.texts(css(".recent"))
+    == ["Ties go to: sorry, goat, your, ate, i, worry, fake, nude, kale"]
 }

@@ -47,3 +47,29 @@ test "Leave it discards half a word, and a Space or Enter after it doesn't leave
   key_in(tab, "- th")
   expect tab.texts(css(".draft")) == ["th"]
 }
+
+test "a peek and a hint are for the word on offer, at their usual prices, and lapse when it's left" {
+  tab = open_tab("/")
+  key_in(tab, "{bad_start}aorry?")
+  expect tab.texts(css(".peeking .suggestion"))[..2] == ["worry 1", "sorry 1"]
+  expect tab.texts(css(".battery")) == ["4%"]
+  key_in(tab, "- ")
+  expect tab.texts(css(".draft")) == ["*misspell “cake”"]
+  key_in(tab, "aorry")
+  expect tab.count(css(".peeking")) == 0
+  tab.click("Hint")
+  expect tab.texts(css(".battery, .lookalikes")) == ["2%", "Type cakw and it wins outright."]
+  key_in(tab, "- ")
+  expect tab.texts(css(".battery, .degrees, .current, .lookalikes"))
+    == ["2%", "70°", "that", "All of its keys still work."]
+}
+
+test "a follow-up is free, but a hint doesn't outlast it, even if the word is still on offer" {
+  tab = open_tab("/")
+  key_in(tab, bad_start)
+  tab.click("Hint")
+  expect tab.texts(css(".lookalikes")) == ["Type dorry and it wins outright."]
+  key_in(tab, "aorry ")
+  expect tab.texts(css(".lookalikes"))[0].starts_with("Watch out for ")
+  expect tab.texts(css(".battery, .current")) == ["3%", "sorry"]
+}

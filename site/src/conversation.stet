@@ -107,6 +107,30 @@ pub fn Conversation.offer(self) -> Size? {
 // The place in the apology of the word that you're trying to say.
 fn Conversation.place(self) -> Size { @offer() else @sent.size }
 
+// The typo that would have got you a word. It would be a free hint while you can follow that up.
+pub fn Conversation.hindsight(self, word: SentWord) -> Spelling? {
+  claim if result is some(typed) {
+    word.at < @settled and is_rescue(typed, word.reading.meant, @keyboard.dead)
+  }
+
+  if word.reading.is_right() or word.at >= @settled { return none }
+  @keyboard.rescue_for(word.reading.meant)
+}
+
+// Every word that has gone out, in order, so each message is followed by its follow-ups.
+pub fn Conversation.outbox(self) -> List<SentWord> {
+  var words = List<SentWord>(), message_start = 0
+  for at, reading in @sent {
+    words.push(SentWord { at, stars: 0, reading })
+    if @story.is_between_messages(at + 1) {
+      words += @follow_ups.filter(past => message_start <= past.at <= at)
+      message_start = at + 1
+    }
+  }
+
+  words
+}
+
 // How many times the word on offer has been followed up so far.
 pub fn Conversation.tries_used(self) -> Size {
   if @follow_ups.last() is some(latest) and latest.at == @settled { latest.stars } else { 0 }

@@ -30,18 +30,29 @@ pub live meant = @chat.next_word()
 pub live dead = @chat.keyboard.dead
 pub live is_over = @meant is none
 
-// The position of the sent word that was picked from the damage report, if any.
+pub live outbox = @chat.outbox()
+
+// The position in the outbox of the word that was picked from the damage report, if any.
 var reviewed: Size? = none
-pub live inspected_at: Int = if @reviewed is some(at) { at } else { @chat.sent.size - 1 }
+
+// While a word is on offer, the runners-up are those of the latest try at it.
+pub live inspected_at: Int = if @reviewed is some(at) {
+  at
+} else if @chat.offer() is some(offered) {
+  @outbox.find_last_where(word => word.at == offered) else panic("only a sent word is offered")
+} else {
+  @outbox.size - 1
+}
+
+pub live peeked: Reading? = @chat.peek_at(@typed)
+pub live is_peeking = @peeked is not none
 
 // The correction whose runners-up are on show.
 pub live inspected: Reading? = if @is_peeking {
-  @chat.peek_at(@typed)
+  @peeked
 } else {
-  @chat.sent.get(@inspected_at)
+  @outbox.get(@inspected_at)?.reading
 }
-
-pub live is_peeking = @chat.peek_at(@typed) is not none
 
 pub fn press(letter: Key) {
   if @is_over or @dead.has(letter) or @typed.size >= max_typed { return }

@@ -75,7 +75,12 @@ table verb(is_peek: Bool, is_unchanged: Bool) -> Str {
   false | false => "became"
 }
 
-pub view Ranking(reading: Reading) {
+pub view Ranking(
+  reading: Reading,
+  heading: Str,
+  is_peek: Bool = false,
+  hindsight: Spelling? = none,
+) {
   live columns = [
     data_table.column("word", "Word", sortable: false),
     data_table.column("reasons", "Why", sortable: false),
@@ -84,11 +89,9 @@ pub view Ranking(reading: Reading) {
   live table = data_table.table(rows(reading), row => row.word, @columns)
 
   <section class="panel ranking" class.right={reading.is_right()}>
-    <p class="eyebrow">
-      if game.is_peeking { "Just a peek" } else { "What autocorrect did" }
-    </p>
+    <p class="eyebrow">{heading}</p>
     <h2>
-      "“{written(reading.typed)}” {verb(game.is_peeking, reading.typed == reading.sent())} "
+      "“{written(reading.typed)}” {verb(is_peek, reading.typed == reading.sent())} "
       <em>{written(reading.sent())}</em>
     </h2>
     <p class="verdict">{verdict(reading)}</p>
@@ -104,9 +107,7 @@ pub view Ranking(reading: Reading) {
         }
       }
     </data_table.Table>
-    if not reading.is_right()
-        and not game.is_peeking
-        and game.chat.keyboard.rescue_for(reading.meant) is some(rescue) {
+    if hindsight is some(rescue) {
       <p class="hindsight">"“{written(rescue)}” would have got you “{written(reading.meant)}”."</p>
     }
   </section>

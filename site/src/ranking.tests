@@ -1,6 +1,6 @@
 import test_tabs { css, open_tab }
 
-import ./playing { key_in }
+import ./playing { bad_start, key_in }
 
 with test_tabs
 
@@ -54,13 +54,49 @@ test "the word that was meant is priced even when it's nowhere near" {
     == ["sorry meant", "missing s (2) + missing r (2) + missing r (2) + missing y (2)", "8"]
 }
 
-test "a winning typo is shown after a wrong word is sent, but a peek doesn't give it away" {
+test "a winning typo is shown once a wrong word is past following up, and never by a peek" {
   tab = open_tab("/")
   key_in(tab, "worry?")
   expect tab.count(css(".hindsight")) == 0
   key_in(tab, " ")
   expect tab.texts(css(".ranking h2")) == ["“worry” stayed worry"]
+  for typing in ["", "a ", "atw your goat ", "aorry ", "aorry "] {
+    key_in(tab, typing)
+    expect tab.count(css(".hindsight")) == 0
+  }
+
+  key_in(tab, "aorry ")
   expect tab.texts(css(".hindsight")) == ["“dorry” would have got you “sorry”."]
-  key_in(tab, "a ")
+  key_in(tab, "a - ")
   expect tab.texts(css(".hindsight")) == ["“u” would have got you “i”."]
+  key_in(tab, "goat - ")
+  expect tab.texts(css(".hindsight")) == ["“cakw” would have got you “cake”."]
+  key_in(tab, "goat?")
+  expect tab.count(css(".hindsight")) == 0
+}
+
+test "the runners-up are for the word on offer, and those of the word just sent are kept below" {
+  tab = open_tab("/")
+  wording = css(".source, .ranking .eyebrow, .ranking h2")
+  key_in(tab, bad_start)
+  expect tab.texts(css(".suggestion.meant")) == ["sorry 1"]
+  expect tab.texts(wording) == [
+    "“aorry” →",
+    "The word on offer",
+    "“aorry” became worry",
+    "What autocorrect did",
+    "“goat” stayed goat",
+  ]
+  key_in(tab, "orry ")
+  expect tab.texts(wording) == ["“orry” →", "The word on offer", "“orry” became worry"]
+  key_in(tab, "xorry ")
+  expect tab.texts(wording) == [
+    "“goat” →",
+    "The word on offer",
+    "“goat” stayed goat",
+    "What autocorrect did",
+    "“xorry” became sorry",
+  ]
+  key_in(tab, "cakw ")
+  expect tab.texts(wording) == ["“cakw” →", "What autocorrect did", "“cakw” became cake"]
 }

@@ -26,15 +26,18 @@ pub view Report() {
     <FeverChart sent={game.chat.sent}/>
     <p class="eyebrow">"Pick a word to see what happened"</p>
     <div class="words">
-      for at, reading in game.chat.sent key at {
+      for at, word in game.outbox key at {
+        reading = word.reading
+
         <button
           class="plain"
           class.wrong={not reading.is_right()}
+          class.follow-up={word.stars > 0}
           aria-pressed={game.inspected_at == at}
           on.click={game.review(at)}
         >
           if not reading.is_right() { <del>{written(reading.meant)}</del> " " }
-          {written(reading.sent())}
+          {word.starred()}
         </button>
       }
     </div>

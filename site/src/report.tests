@@ -1,7 +1,7 @@
 import test_tabs { css, open_tab, wait }
 
 import ./keys { sentence, written }
-import ./playing { clumsy, flawless, flawless_to_mom, hopeless, key_in }
+import ./playing { bad_start, clumsy, flawless, flawless_to_mom, good_rest, hopeless, key_in }
 import ./progress { Progress }
 import ./replies
 import ./stories { Contact, story_of }
@@ -100,6 +100,22 @@ test "the typo that would have worked is for the word that's picked" {
   tab.click("rude")
   expect tab.texts(css(".ranking.right h2")) == ["“rhdw” became rude"]
   expect tab.count(css(".hindsight")) == 0
+}
+
+test "each follow-up can be picked too, after the message that it followed" {
+  tab = open_tab("/")
+  key_in(tab, "{bad_start}xorry goat cakw {good_rest}")
+  expect tab.texts(css(".words button"))[..9]
+    == ["sorry worry", "i", "ate", "your", "cake goat", "*sorry", "cake *goat", "**cake", "that"]
+  expect tab.count(css(".words button")) == 18
+  expect tab.texts(css(".words [aria-pressed=true]")) == ["another"]
+  tab.click("**cake")
+  expect tab.texts(css(".ranking.right h2, .hindsight")) == ["“cakw” became cake"]
+  tab.click("cake *goat")
+  expect tab.texts(css(".ranking h2, .hindsight"))
+    == ["“goat” stayed goat", "“cakw” would have got you “cake”."]
+  tab.click("rude")
+  expect tab.texts(css(".ranking h2")) == ["“rhdw” became rude"]
 }
 
 test "trying again kills other keys, and keeps the best ending" {

@@ -1,6 +1,6 @@
 // The panels beside the phone, which show how its autocorrect thinks.
 import ./aim { Aim }
-import ./conversation { full_battery, hint_drain, peek_drain }
+import ./conversation { SentWord, full_battery, hint_drain, peek_drain }
 import ./dictionary
 import ./game
 import ./nearness { extra_cost, missing_cost }
@@ -10,13 +10,26 @@ import ./report { Report }
 pub view Workbench() {
   <div class="workbench">
     if game.is_over { <Report/> }
-    if game.inspected is some(reading) {
-      <Ranking reading={reading}/>
+    if game.peeked is some(reading) {
+      <Ranking reading={reading} heading="Just a peek" is_peek={true}/>
+    } else if game.outbox.get(game.inspected_at) is some(word) {
+      <Correction word={word}/>
     } else {
       <section class="panel"><Instructions/></section>
     }
     if game.meant is some(meant) { <Aim meant={meant}/> }
+
+    // The word on offer may have taken the place of the one that you've just sent.
+    if game.chat.offer() is some(at) and game.outbox.last() is some(latest) and latest.at != at {
+      <Correction word={latest}/>
+    }
   </div>
+}
+
+view Correction(word: SentWord) {
+  heading = if word.at == game.chat.offer() { "The word on offer" } else { "What autocorrect did" }
+
+  <Ranking reading={word.reading} heading={heading} hindsight={game.chat.hindsight(word)}/>
 }
 
 pub view Instructions() {
