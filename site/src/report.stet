@@ -6,6 +6,7 @@ import ./temper
 
 pub view Report() {
   live final = temper.now(game.chat)
+  live put_right = game.chat.follow_ups.count(past => past.reading.is_right())
 
   <section class="panel report">
     <p class="eyebrow">"Damage report"</p>
@@ -18,12 +19,13 @@ pub view Report() {
     </h2>
     <p class="summary">
       "{game.chat.sent.count(reading => reading.is_right())} of {game.chat.sent.size} words arrived as meant. "
+      if @final > 0 { "You put {@put_right} right. " }
       "{game.contact.title} went from {temper.at_start(game.chat.sent.size)}° to {@final}°."
       if @final > 0 {
         " The dashed line down to 0° is the apology you meant to send."
       }
     </p>
-    <FeverChart sent={game.chat.sent}/>
+    <FeverChart conversation={game.chat}/>
     <p class="eyebrow">"Pick a word to see what happened"</p>
     <div class="words">
       for at, word in game.outbox key at {

@@ -60,19 +60,75 @@ test "the report shows how much worse the wrong words made it" {
   key_in(tab, clumsy)
   expect tab.texts(css(".report h2")) == ["Your typos made it 30° worse"]
   expect tab.texts(css(".summary")) == [
-    "13 of 15 words arrived as meant. Sam went from 60° to 30°. The dashed line down to 0° is the apology you meant to send.",
+    "13 of 15 words arrived as meant. You put 0 right. Sam went from 60° to 30°. The dashed line down to 0° is the apology you meant to send.",
   ]
   expect tab.texts(css(".words .wrong")) == ["sorry worry", "cake goat"]
   expect tab.count(css(".contacts .earned")) == 2
   expect tab.texts(css(".outro h3")) == ["Mostly forgiven"]
 
   // A word is 27 across, and a degree is 1 up from 110.
-  expect tab.attribute(css(".intended"), "d") == "M35 50L440 110"
+  expect tab.attribute(css(".intended"), "points")
+    == "35,50 62,54 89,58 116,62 143,66 170,70 197,74 224,78 251,82 278,86 305,90 332,94 359,98 386,102 413,106 440,110"
   expect tab.attribute(css(".actual"), "points")
     == "35,50 62,42 89,46 116,50 143,54 170,40 197,44 224,48 251,52 278,56 305,60 332,64 359,68 386,72 413,76 440,80"
   expect tab.texts(css("g.wrong text")) == ["worry", "goat"]
   expect tab.count(css(`g.wrong circle[cx="62"][cy="42"], g.wrong circle[cx="170"][cy="40"]`)) == 2
   expect tab.is_visible("11:55 PM")
+}
+
+test "the report counts the words put right apart from the others, and charts the follow-ups" {
+  tab = open_tab("/")
+  key_in(tab, "{bad_start}xorry cakw {good_rest}")
+  expect tab.texts(css(".degrees, .outro h3, .report h2"))
+    == ["8°", "Mostly forgiven", "Your typos made it 8° worse"]
+  expect tab.texts(css(".summary"))[0]
+    .starts_with("13 of 15 words arrived as meant. You put 2 right. Sam went from 60° to 8°.")
+  expect tab.count(css(".words button")) == 17
+  expect tab.texts(css(".report g text"))[3..8] == ["your", "goat", "*sorry", "*cake", "that"]
+
+  // The follow-ups take them from 70° to 62° and 48°, while the dashed line waits at 40°.
+  actual = tab.attribute(css(".actual"), "points") else ""
+  intended = tab.attribute(css(".intended"), "points") else ""
+  expect actual.contains(" 154,40 177,48 201,62 225,66 ") and actual.ends_with(" 440,102")
+  expect intended.contains(" 154,70 177,70 201,70 225,74 ") and intended.ends_with(" 440,110")
+  tab.click("Copy")
+  expect (tab.copied() else "").lines()[3..9] == [
+    "Me: worry i ate your goat",
+    "Sam: “goat”? The lease says no pets.",
+    "Me: *sorry",
+    "Sam: Oh. “sorry.” Yeah, that makes more sense.",
+    "Me: *cake",
+    "Sam: “cake.” See? You CAN do it.",
+  ]
+}
+
+test "the longest conversation is charted in rows, with every word in order and room for each" {
+  set_time_limit(120s)
+  tab = open_tab("/")
+  tab.resize(375, 667)
+  moves = List.filled(60, `{"send":["c","l","o","w","n"]}`).join(",")
+  tab.store(
+    :local,
+    "apologies",
+    `{"attempts":[["sam",{"later_moves":[MOVES]}]]}`.replace("MOVES", moves),
+  )
+  expect tab.texts(css(".degrees")) == ["1260°"]
+  expect tab.texts(css(".summary"))[0]
+    .starts_with("0 of 15 words arrived as meant. You put 0 right.")
+  message = "clown ".repeat(5) + "*clown **clown ***clown ".repeat(5)
+  expect tab.texts(css(".report g text")).join(" ") == message.repeat(3).trim()
+  expect tab.count(css(".words button")) == 60
+
+  dots = tab.bounding_boxes(css(".report circle"))
+  for at in 1..dots.size {
+    expect if at % 20 == 0 {
+      dots[at].y > dots[at - 1].y + 50.0
+    } else {
+      dots[at].x > dots[at - 1].x + 13.0
+    }
+  }
+
+  expect not tab.overflows_horizontally(css("html"))
 }
 
 test "any word in the report can be picked, to see its runners-up" {
