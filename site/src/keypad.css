@@ -25,14 +25,28 @@
   transition: background-color 0.15s, rotate 0.4s;
 }
 
-.key:active, .struck { translate: 0 1.5px; background: var(--highlight); box-shadow: none }
+.key:active, .struck { z-index: 1; translate: 0 1.5px; background: var(--highlight); box-shadow: none }
 
 .key.dead { z-index: 1; background: #17141b; color: #ff8f87; box-shadow: none; cursor: not-allowed; rotate: -4deg }
 .key.dead.target { box-shadow: 0 0 0 2.5px #ffc526 }
 .dead:nth-child(even) { rotate: 3deg }
 .dead.struck { animation: rattle 0.1s 2 }
 
-small { position: absolute; top: 2px; right: 3px; color: inherit; font-size: 0.62rem; line-height: 1; opacity: 0.7 }
+/* Each label is on a patch of its key's color, which the cracks pass under. */
+.letter, small { z-index: 1; border-radius: 4px; background: inherit }
+.letter { padding: 0 2px; line-height: 1.2 }
+
+small {
+  position: absolute;
+  z-index: 2;
+  top: 1px;
+  right: 1px;
+  padding: 1px 2px 0 1px;
+  color: color-mix(in srgb, currentColor 70%, transparent);
+  font-size: 0.62rem;
+  line-height: 1;
+}
+
 .key:has(.touching) { background: var(--highlight) }
 
 .tool { background: color-mix(in srgb, var(--key) 45%, var(--tray)); font-size: 0.85rem }

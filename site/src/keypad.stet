@@ -107,7 +107,7 @@ view LetterKey(letter: Key) {
     aria-label={if is_dead { "{letter.name}, dead" } else { letter.name }}
     on.click={strike(letter)}
   >
-    {letter.name}
+    <span class="letter">{letter.name}</span>
     if @target is some(target) and game.dead.has(target) and not is_dead {
       hops = distance(letter, target)
 
