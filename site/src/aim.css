@@ -20,3 +20,19 @@ li { display: grid; width: 36px; min-width: 0; text-align: center }
 .extra .pressed { border-color: var(--destructive); background: var(--destructive-soft) }
 
 .recent { color: var(--muted-foreground); font-size: 0.82rem }
+
+.brief { display: none }
+
+@media (width < 780px) {
+  .brief {
+    display: block;
+    margin: 4px 0 0;
+    overflow: hidden;
+    color: var(--muted-foreground);
+    font-size: 0.8rem;
+    text-overflow: ellipsis;
+    white-space: nowrap;
+  }
+
+  .cost { margin-right: 4px; padding: 1px 7px; border-radius: 7px; background: var(--highlight); color: var(--foreground) }
+}

@@ -14,11 +14,20 @@ pub view Aim(meant: Spelling) {
       </ol>
       <p class="total">"= {nearness.cost(game.typed, meant)}"</p>
     </div>
-    <p class="recent">
-      <b>"Ties go to: "</b>
-      {keys.without_repeats(game.chat.history).map(word => written(word)).join(", ")}
-    </p>
+    <p class="recent"><Ties/></p>
   </section>
+}
+
+// The gist of that on one line, for a screen that has no room beside the phone.
+pub view AimInBrief(meant: Spelling) {
+  <p class="brief">
+    <b class="cost">"Cost {nearness.cost(game.typed, meant)}"</b> " " <Ties/>
+  </p>
+}
+
+view Ties() {
+  <b>"Ties go to: "</b>
+  {keys.without_repeats(game.chat.history).map(word => written(word)).join(", ")}
 }
 
 // The word's letter is on top, with the key that was pressed for it below.

@@ -16,6 +16,28 @@ test "the page fits a real phone, with the whole keyboard in view" {
   expect not tab.overflows_horizontally(css("html"))
 }
 
+test "a small phone shows the running cost and the latest words, without scrolling" {
+  set_time_limit(120s)
+  tab = open_tab("/")
+  expect tab.texts(css(".brief")) == []
+  tab.resize(375, 667)
+  for (typing, line) in [
+    ("", "Cost 10 Ties go to: worry, fake, nude, kale"),
+    ("xor", "Cost 5 Ties go to: worry, fake, nude, kale"),
+    (" o atw your goat ", "Cost 10 Ties go to: goat, your, ate, i, cod, worry, fake, nude, kale"),
+    ("- cakw", "Cost 1 Ties go to: goat, your, ate, i, cod, worry, fake, nude, kale"),
+  ] {
+    key_in(tab, typing)
+    expect tab.texts(css(".brief")) == [Text(line)]
+    for box in tab.bounding_boxes(css("h1, .brief, .brief b, .space")) {
+      expect box.y >= 0.0 and box.y + box.height <= 667.0 and box.x + box.width <= 375.0
+    }
+
+    expect tab.bounding_box(css(".thread")).height >= 110.0
+    expect not tab.overflows_horizontally(css("html"))
+  }
+}
+
 test "the keys that touch on the screen are just those that cost 1" {
   set_time_limit(120s)
   boxes = open_tab("/").bounding_boxes(css(".key:not(.tool, .space)"))

@@ -30,4 +30,8 @@ p { margin: 0 }
 .typed { padding-right: 1px; border-right: 2px solid var(--blue); font-weight: 700; animation: blink 1.1s steps(1) infinite }
 .nudge { margin-left: 3px; color: var(--muted-foreground); font-size: 0.85rem; font-style: italic }
 
+@media (width < 780px) {
+  .composer { padding-block: 6px 4px }
+}
+
 @keyframes blink { 50% { border-color: transparent } }

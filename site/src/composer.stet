@@ -1,4 +1,5 @@
 // What you mean to say, and what you've typed of it.
+import ./aim { AimInBrief }
 import ./conversation { Reading, max_tries }
 import ./game
 import ./keypad
@@ -47,6 +48,7 @@ pub view Composer(meant: Spelling) {
         </div>
       }
     </div>
+    <AimInBrief meant={meant}/>
   </div>
 }
 

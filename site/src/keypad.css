@@ -58,4 +58,8 @@ small {
 .space { grid-area: 4 / 6 / auto / span 10; font-size: 0.85rem }
 .space.ready { background: var(--blue); color: white }
 
+@media (width < 780px) {
+  .keypad { padding-bottom: 10px }
+}
+
 @keyframes rattle { 25% { translate: -3px 0 } 75% { translate: 3px 0 } }

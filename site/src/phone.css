@@ -52,7 +52,7 @@ hgroup p { margin: 2px 0 0; font-size: 0.75rem; color: var(--muted-foreground) }
 }
 
 @media (width < 780px) {
-  .phone { border-width: 3px; border-radius: 24px; box-shadow: none }
+  .phone { height: clamp(560px, 100dvh - 100px, 860px); border-width: 3px; border-radius: 24px; box-shadow: none }
   .camera { display: none }
   header { padding-block: 2px 5px }
 }
