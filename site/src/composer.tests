@@ -73,3 +73,10 @@ test "a follow-up is free, but a hint doesn't outlast it, even if the word is st
   expect tab.texts(css(".lookalikes"))[0].starts_with("Watch out for ")
   expect tab.texts(css(".battery, .current")) == ["3%", "sorry"]
 }
+
+test "How to play explains follow-ups" {
+  tab = open_tab("/")
+  tab.click("How to play")
+  expect tab.has_text(role(:dialog), "you get 3 tries to follow up each wrong word")
+  expect tab.has_text(role(:dialog), "Leave it gives the word up.")
+}

@@ -33,7 +33,7 @@ pub view Phone() {
 
 view StatusBar() {
   <div class="status-bar">
-    // Every word takes you a minute.
+    // Every word of the apology takes you a minute, and a follow-up is dashed off in no time.
     <span>"11:{40 + game.chat.sent.size} PM"</span>
     <span class="camera"></span>
     <span class="battery">

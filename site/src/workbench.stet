@@ -1,6 +1,6 @@
 // The panels beside the phone, which show how its autocorrect thinks.
 import ./aim { Aim }
-import ./conversation { SentWord, full_battery, hint_drain, peek_drain }
+import ./conversation { SentWord, full_battery, hint_drain, max_tries, peek_drain }
 import ./dictionary
 import ./game
 import ./nearness { extra_cost, missing_cost }
@@ -47,6 +47,13 @@ pub view Instructions() {
   <p>
     "A tie goes to the word you used most recently, and then to the alphabet. "
     "You’re warned of the likeliest lookalikes, but the phone knows {dictionary.words.size.with_commas()} words."
+  </p>
+  <p>
+    "Once a message is out, you get {max_tries} tries to " <b>"follow up"</b>
+    " each wrong word, as in “*cake”, through the same autocorrect. "
+    "A right one wins back the degrees that the wrong word added, but a wrong one adds its own for good. "
+    <b>"Leave it"</b>
+    " gives the word up. You’re only forgiven if every word was right the first time."
   </p>
   <p>
     "Not sure? You have {full_battery}% battery to spare. "
