@@ -326,6 +326,7 @@ fn Conversation.read(self, typed: Spelling) -> Reading {
 
 fn Conversation.send(edit self, typed: Spelling) {
   reading = @read(typed)
+  (@peeks, @hint) = ([], none)
   @history.insert(0, reading.sent())
   if @offer() is some(at) {
     stars = @tries_used() + 1
@@ -336,7 +337,6 @@ fn Conversation.send(edit self, typed: Spelling) {
   }
 
   @settled = next_wrong(@sent, @settled)
-  (@peeks, @hint) = ([], none)
   @spread_crack()
 }
 

@@ -27,6 +27,9 @@ pub fn change_by(word: SentWord, sent: [Reading]) -> Int {
   }
 }
 
+// What the wrong words among these added.
+spec fn heat_of(sent: [Reading]) -> Int { sent.sum(reading => max(0, change(reading))) }
+
 pub fn at_start(needed: Size) -> Int { needed * cooling }
 
 // Their temper once `sent` has gone out, in an apology of `needed` words, leaving follow-ups aside.
@@ -34,6 +37,7 @@ pub fn after(sent: [Reading], needed: Size) -> Int {
   // It only falls as fast as you'd planned while every word is right.
   claim result >= (needed - sent.size) * cooling
   claim (result == (needed - sent.size) * cooling) == sent.all(reading => reading.is_right())
+  claim result == (needed - sent.count(reading => reading.is_right())) * cooling + heat_of(sent)
 
   var degrees = at_start(needed)
   for reading in sent { degrees += change(reading) }
@@ -54,7 +58,13 @@ pub fn now(conversation: Conversation) -> Int {
   claim result >= (needed - sent.count(reading => reading.is_right())) * cooling
 
   var degrees = after(conversation.sent, conversation.keyboard.needed.size)
-  for past in conversation.follow_ups { degrees += change_by(past, conversation.sent) }
+  for done, past in conversation.follow_ups {
+    // So far, only the heat of words before this one can have been taken back.
+    invariant degrees
+      >= after(sent, needed) - heat_of(sent[..conversation.follow_ups.get(done)?.at else sent.size])
+
+    degrees += change_by(past, conversation.sent)
+  }
 
   degrees
 }
