@@ -74,6 +74,10 @@ pub type Conversation {
         or (past.at == next.at and past.stars < next.stars and not past.reading.is_right())
     }
   }
+  // Their stars count the tries, so none is skipped.
+  claim every later, next in @follow_ups {
+    next.stars == 1 + @follow_ups[..later].count(past => past.at == next.at)
+  }
   // A peek or a hint is never left over from another word, history or keyboard.
   claim every peek in @peeks {
     peek.meant == @keyboard.needed.get(@place())
@@ -101,6 +105,14 @@ pub fn Conversation.new(story: Story, seed: Int) -> Conversation {
 
 // The place of the wrong word that's on offer. None is, until its whole message has gone out.
 pub fn Conversation.offer(self) -> Size? {
+  spec is_message_out = any index in 0..=@story.exchanges.size {
+    @story.start_of(index) == @sent.size
+  }
+
+  claim (result is not none)
+    == (is_message_out and any at in @settled..@sent.size { not @sent[at].is_right() })
+  claim result is none or result == @settled
+
   if @settled < @sent.size and @story.is_between_messages(@sent.size) { @settled } else { none }
 }
 
@@ -133,6 +145,8 @@ pub fn Conversation.outbox(self) -> List<SentWord> {
 
 // How many times the word on offer has been followed up so far.
 pub fn Conversation.tries_used(self) -> Size {
+  claim result == @follow_ups.count(past => past.at == @settled)
+
   if @follow_ups.last() is some(latest) and latest.at == @settled { latest.stars } else { 0 }
 }
 
@@ -140,7 +154,10 @@ pub fn Conversation.tries_used(self) -> Size {
 pub fn Conversation.next_word(self) -> Spelling? {
   claim result == @story.exchanges.flat_map(exchange => exchange.meant).get(@place())
   claim if @offer() is some(at) { result == @sent[at].meant }
+  claim (result is none) == (@settled == @keyboard.needed.size)
 
+  // The last word ends a message, so the apology can't end with a wrong word that wasn't offered.
+  proof stories.word_counts_add_up(@story.exchanges)
   @keyboard.needed.get(@place())
 }
 

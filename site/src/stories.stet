@@ -24,6 +24,13 @@ pub fn Story.start_of(self, index: Size) -> Int {
   @exchanges[..index].sum(exchange => exchange.meant.size)
 }
 
+pub proof fn word_counts_add_up(exchanges: [Exchange]) {
+  claim exchanges.sum(exchange => exchange.meant.size)
+    == exchanges.flat_map(exchange => exchange.meant).size
+
+  if exchanges.size > 0 { word_counts_add_up(exchanges[..exchanges.size - 1]) }
+}
+
 // Whether `count` words make a whole number of messages.
 pub fn Story.is_between_messages(self, count: Size) -> Bool {
   for index in 0..=@exchanges.size {
