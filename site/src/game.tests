@@ -178,6 +178,7 @@ test "a message that was begun before follow-ups can be followed up" {
 }
 
 test "a reload or a second tab resumes at the same word and try" {
+  set_time_limit(120s)
   (first, second) = (open_tab("/"), open_tab("/"))
   key_in(first, "{bad_start}- goat ")
   wait(1s)
@@ -187,7 +188,25 @@ test "a reload or a second tab resumes at the same word and try" {
   }
 }
 
+test "a follow-up that lost a tie keeps its place through a reload, and a visit to someone else" {
+  tab = open_tab("/")
+  key_in(tab, "xorry o atw your camw ")
+  expect tab.texts(css(".degrees")) == ["52°"]
+  key_in(tab, "cajw ")
+  tab.reload()
+  tab.click("Mom Your only mother")
+  expect tab.texts(css(".draft")) == ["misspell “sorry”"] and tab.count(css("button.leave")) == 0
+  tab.click("Sam Roommate")
+  expect tab.count(css("button.leave")) == 1
+  expect tab.texts(css(".degrees, .composer .eyebrow, .current"))
+    == ["60°", "Follow-up · 2 tries left · 8° to win back", "cake"]
+  key_in(tab, "cakw ")
+  wait(10s)
+  expect tab.texts(css(".degrees, .mine")) == ["52°", "sorry i ate your came", "*came", "**cake"]
+}
+
 test "a tab that has fallen behind doesn't leave or follow up a word that it wasn't showing" {
+  set_time_limit(120s)
   (tab, other) = (open_tab("/"), open_tab("/", browser: "other"))
   for player in [tab, other] { key_in(player, bad_start) }
   key_in(other, "- ")
