@@ -48,6 +48,7 @@ before more keys die. Type it again and press Space, or press **Leave it** to gi
 - **Help** is for the word on offer, and the runners-up are those of your latest try at it.
   Follow-ups use no battery. A peek or a hint costs what it always does, and lapses when you send
   or leave. The typo that "would have got you" a word is withheld while you can still follow it up.
+- **The phone's clock** doesn't move for a follow-up.
 - **The ending** is judged only when nothing is left on offer. The report counts the words that
   arrived as meant the first time, and those that you put right.
 
@@ -58,7 +59,8 @@ half-typed word. If a tab has missed what another one saved about the same perso
 only brings it up to date.
 
 - **A conversation from before follow-ups** opens as it was played, as if the wrong words of its
-  completed messages had been left. The message that was under way can be followed up.
+  completed messages had been left. The message that was under way can be followed up. A tab that's
+  still running that older version can't see newer moves, and loses them if it saves.
 - **Try again** discards the finished conversation without asking, and draws the dead keys afresh.
   They may be the same ones, above all for Priya and Alex, whose words leave few keys to spare.
 - **A save needn't outlast a change to the words or the costs.** It holds only your moves, so it
@@ -78,16 +80,19 @@ These are proved, for every input. Beside each is where its proof stops.
 | **Costs** are whole numbers. A word's cost is the cheapest of all the ways to line the keystrokes up with it, and the steps that explain it are such a way. A wrong key costs the fewest hops to the right one. (`keys`, `nearness`) | That the layout is QWERTY, and the other prices are 2 and 3. |
 | **The correction** costs no more than any other word. A tie goes to the word used most recently, and then to the first in the dictionary. A built-in word that's typed correctly is never replaced. (`autocorrect`) | That the dictionary is in alphabetical order. |
 | **The runners-up** are in order of cost and then of use, have their true costs, and leave out no better word. No word is shown twice, unless the dictionary repeats one. (`autocorrect`) | That the dictionary repeats none, that there are four runners-up, and that the alphabet settles their remaining ties. |
-| **Sending.** The same keystrokes and history always give the same correction. Until the apology is over, any keystrokes on the working keys can be sent. The correction goes out whether it's right or not, and no move unsends it. (`conversation`) | That the page passes on just what you typed. |
+| **Sending.** The same keystrokes and history always give the same correction. Until the apology is over, any keystrokes on the working keys can be sent. The correction goes out whether it's right or not, and no move unsends it. All of that goes for a follow-up too. (`conversation`) | That the page passes on just what you typed. |
+| **Follow-ups.** Once a message is out, each of its wrong words is offered in order, and no other word is. It stays on offer until it's left, put right or tried a third time, and never comes back. Each try has one more star, and uses no battery. No key dies on a move that leaves a word on offer. (`conversation`) | That the same keys die afterward, and the order of the bubbles and of the report's words. |
+| **Winning back degrees.** A right follow-up takes back what its wrong word added, and a wrong one adds its own. No heat is taken back twice, so they're never cooler than the words that were right the first time made them. (`temper`) | That the chart and the composer show those degrees. |
 | **Dead keys.** While any key is dead, every word of the story's apology has a misspelling on the working keys, no longer than the word, that costs less as that word than as any other. No move changes the story or brings a key back. (`keyboard`, `conversation`) | That keys do die, and which and when. |
-| **You're never stuck.** Whatever you've sent so far, the next word can still be sent as meant. If no key is dead yet, that needs it to be a built-in word. (`conversation`) | That the stories use only built-in words, and that each of those has from 1 to 12 letters, which is as many as the page lets you type. |
-| **A peek** gives the very ranking that sending those keystrokes would, and **a hint** is a winning misspelling of the next word. Both are gone once a word is sent. They send nothing, leave the history and the keys alone, take away no help that you've paid for, and take their price from the battery only when they're given. (`conversation`) | That the prices are 1% and 2%, out of 5%. |
-| **The typo that "would have got you" a word** wins outright as that word. (`keyboard`) | That the page asks about the word that you picked. |
-| **Endings.** You're forgiven exactly when every word arrived as meant, which is when you finish at 0°. You're blocked exactly when you finish at 100° or more. (`temper`) | How much a wrong word adds, the three endings between, and that the page judges only a finished apology. |
-| **Progress.** A move is added to a person's try, or the try is started over, exactly when the saved try is the one that you were shown. Recording an ending keeps the most hearts that you've earned with them, and Blocked never replaces another ending. None of these touches anyone else's. (`progress`) | That the page records them and passes the try that it showed, that a save reads back and replays as it was played, and that two tabs agree. |
+| **You're never stuck.** Whatever you've sent so far, the next word, or the one on offer, can still be sent as meant. If no key is dead yet, that needs it to be a built-in word. (`conversation`) | That the stories use only built-in words, and that each of those has from 1 to 12 letters, which is as many as the page lets you type. |
+| **A peek** gives the very ranking that sending those keystrokes would, and **a hint** is a winning misspelling of the next word, or of the one on offer. Both are gone once a word is sent or left. They send nothing, leave the history and the keys alone, take away no help that you've paid for, and take their price from the battery only when they're given. (`conversation`) | That the prices are 1% and 2%, out of 5%. |
+| **The typo that "would have got you" a word** wins outright as that word, and is never given while that word can still be followed up. (`conversation`) | That it's given afterward, and that the page asks about the word that you picked. |
+| **Endings.** There's an ending exactly when every word is sent and nothing is on offer. You're forgiven exactly when every word arrived as meant the first time, which is when you finish at 0°. You're blocked exactly when you finish at 100° or more. (`temper`) | How much a wrong word adds, and the three endings between. |
+| **Progress.** A move is added to a person's try, or the try is started over, exactly when the saved try is the one that you were shown. Recording an ending keeps the most hearts that you've earned with them, and Blocked never replaces another ending. None of these touches anyone else's. A save from before follow-ups opens with none sent, and nothing on offer. (`progress`) | That the page records them and passes the try that it showed, that a save, old or new, reads back and replays as it was played, and that two tabs agree. |
 
 The word lists, the replies, the lookalikes, and all that the page draws and does are only tested.
-That includes which word is highlighted, for which a test plays all six apologies.
+That includes which word is highlighted, for which a test plays all six apologies. That the cracks
+keep off the keys' labels has only been checked by eye.
 
 No proof says that the code can't panic. Indexes and sums that the compiler can't prove safe are
 checked as the page runs.
@@ -102,7 +107,8 @@ the state, and the rest are views.
 A conversation is saved as its seed and its moves, so changing the words or the costs can change
 how a saved one replays. A test in progress.tests replays a first try for each person, and fails if
 one of those comes out differently. Another fails on any edit to the words, their tones or the
-starting histories.
+starting histories. A third checks that saves from before follow-ups read just as they did then. Their
+moves are kept apart from later ones, since the same keystrokes would now be taken for follow-ups.
 
 The page uses Stet's look, icons, tabs, dialog, toasts and data table. It leaves out
 widgets/shortcuts, since the keys here are typing and not commands, and widgets/tooltips, since
