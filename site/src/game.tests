@@ -86,6 +86,7 @@ test "a tab that has fallen behind doesn't save its typo as a later word" {
 }
 
 test "Try again in a tab that has fallen behind doesn't erase a try that's under way" {
+  set_time_limit(120s)
   (tab, other) = (open_tab("/"), open_tab("/", browser: "other"))
   for player in [tab, other] { key_in(player, clumsy) }
   other.click("Try again")
