@@ -38,8 +38,8 @@ Once a message has gone out, each of its wrong words is offered in order, before
 before more keys die. Type it again and press Space, or press **Leave it** to give it up for good.
 
 - **You get three tries** at a word, starred "\*goat", "\*\*goat" and "\*\*\*cake". Each is corrected
-  like any word, joins the history, and goes out as its own bubble. The same keys die afterward as
-  would have anyway.
+  like any word, joins the history, and goes out as its own bubble. Until a key has worn out, the
+  same keys die afterward as would have anyway.
 - **A right one** takes back just what the wrong word added, without the 4° for a right word. So
   you're forgiven only if all 15 words were right the first time. **A wrong one** adds its own 8°,
   14° or 20°, for good. Leaving a word changes nothing.
@@ -52,15 +52,34 @@ before more keys die. Type it again and press Space, or press **Leave it** to gi
 - **The ending** is judged only when nothing is left on offer. The report counts the words that
   arrived as meant the first time, and those that you put right.
 
+### Worn-out keys
+
+If the third follow-up to a word is wrong too, it can wear out one key, unless that try ends the
+conversation. The composer warns of that on every last try. Degrees and battery aren't affected.
+
+- **It's the key that you pressed most** in those three tries, and among equals, the one that you
+  pressed last. Only keystrokes that were sent count, so not the original word, a peek, or anything
+  erased.
+- **A key that the apology can't spare is passed over,** as it is before a message: every word has
+  to keep a misspelling that wins outright. The next of your keys in that order goes instead, and if
+  none of them can be spared, nothing wears out.
+- **It dies at once,** even with more words on offer, and is like any other dead key until the
+  conversation ends. "You wore out your W key." follows their answer, in the thread and in Copy.
+- **It's extra.** Keys still die before each message by the same draw, which passes over any that
+  are already dead, or can no longer be spared.
+
 ### Saves and limits
 
-Everyone's first try has the same dead keys. Progress is kept in the browser, apart from a
-half-typed word. If a tab has missed what another one saved about the same person, its next move
-only brings it up to date.
+Everyone's first try has the same dead keys, until one wears out, and the same moves always lose the
+same keys. Progress is kept in the browser, apart from a half-typed word. If a tab has missed what
+another one saved about the same person, its next move only brings it up to date.
 
 - **A conversation from before follow-ups** opens as it was played, as if the wrong words of its
-  completed messages had been left. The message that was under way can be followed up. A tab that's
-  still running that older version can't see newer moves, and loses them if it saves.
+  completed messages had been left. The message that was under way can be followed up.
+- **A third try from before keys wore out** wears out nothing. One that's sent now does count, even
+  if the first two are older.
+- **A tab that's still running either older version** can't see newer moves, and loses them if it
+  saves.
 - **Try again** discards the finished conversation without asking, and draws the dead keys afresh.
   They may be the same ones, above all for Priya and Alex, whose words leave few keys to spare.
 - **A save needn't outlast a change to the words or the costs.** It holds only your moves, so it
