@@ -124,3 +124,45 @@ test "a save from before follow-ups reads and stands as it did then, wherever it
 
   expect codec.hex(sha256.sha256(seen.join("\n"))[..8]) == digest
 }
+
+// A save in the format from before keys wore out. It has `early` moves from before follow-ups, and
+// then `later` ones, most of which are typos. No first try's draw kills any of these keys.
+fn later_save(contact: Contact, early: Size, later: Size) -> Text {
+  var luck = random.new(Int(contact) * 100 + later)
+  typos = [`["z"]`, `["x"]`, `["c"]`, `["j"]`, `["x","z"]`, `["c","q"]`, `["q","x","j"]`]
+  moves = List.filled_by(later, _ => match luck.below(12) {
+    0 => Text(`"leave"`)
+    1 => Text(`"hint"`)
+    else => `{"send":KEYS}`.replace("KEYS", typos[luck.below(typos.size)])
+  })
+
+  `{"attempts":[["WHO",{"seed":2,"moves":[EARLY],"later_moves":[LATER]}]]}`
+    .replace("WHO", contact.name)
+    .replace("EARLY", List.filled(early, `{"send":["z"]}`).join(","))
+    .replace("LATER", moves.join(","))
+}
+
+// These digests were made by the last version in which no key wore out.
+test "a save from before keys wore out reads and stands as it did then, wherever it stopped" {
+  set_time_limit(120s)
+  (contact, digest) = each(
+    (Contact.sam, "684d3aea7be90b20"),
+    (Contact.mom, "a3433373067a9ac8"),
+    (Contact.okafor, "7872efa034b2870d"),
+    (Contact.pruitt, "04b4610a724ce7a5"),
+    (Contact.priya, "1f59f5260dc16e7a"),
+    (Contact.alex, "5e0ca080788a5e2c"),
+  )
+  var seen = List<Text>()
+  for (early, later) in [(0, 14), (7, 16), (0, 70)] {
+    chat = json.decode<Progress>(later_save(contact, early, later)).resume(contact)
+    expect chat.follow_ups.any(past => past.stars == 3 and not past.reading.is_right())
+    seen += [
+      transcript.as_text(contact, chat),
+      "{temper.now(chat)}° {chat.battery}% {written(chat.next_word() else [])}",
+      sentence(chat.history + [chat.keyboard.dead, chat.hint else []]),
+    ]
+  }
+
+  expect codec.hex(sha256.sha256(seen.join("\n"))[..8]) == digest
+}
