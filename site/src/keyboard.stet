@@ -55,3 +55,23 @@ pub fn Keyboard.crack(edit self, victims: [Key], count: Size) {
     if killed < count and @kill(victim) { killed += 1 }
   }
 }
+
+// Kills the key that was pressed most often, and among equals the one that was pressed last. As in
+// a crack, a key that can't be spared is passed over.
+pub fn Keyboard.wear_out(edit self, pressed: [Key]) -> Key? {
+  for victim in most_worn_first(pressed) {
+    if @kill(victim) { return victim }
+  }
+
+  none
+}
+
+fn most_worn_first(pressed: [Key]) -> List<Key> {
+  Key.all
+    .filter(used => pressed.has(used))
+    .sorted_by(used => (-pressed.count(other => other == used), -last_press(pressed, used)))
+}
+
+fn last_press(pressed: [Key], used: Key) -> Int {
+  pressed.find_last(used) else panic("the key wasn't pressed")
+}

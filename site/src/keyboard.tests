@@ -38,3 +38,15 @@ test "whatever dies, the phone turns each rescue into its word" (victims: List<K
     expect not typed.any(pressed => keyboard.dead.has(pressed))
   }
 }
+
+expect written(most_worn_first(spell("camwcamwcamw"))) == "wmac"
+expect written(most_worn_first(spell("goodwoodword"))) == "odwrg"
+expect written(most_worn_first(spell("abba"))) == "ab"
+
+test "the most pressed key wears out, unless a word can't spare it" {
+  // Without T, "ate" could only tie with "age".
+  (pressed, worn) = each(("ssm", "s"), ("sm", "m"), ("tttssm", "s"), ("ttt", ""), ("", ""))
+  var keyboard = Keyboard(spell_words("sorry ate"))
+  expect keyboard.wear_out(spell(pressed)) == spell(worn).first()
+  expect written(keyboard.dead) == worn
+}
