@@ -89,7 +89,7 @@ fn play(move: Move) {
     true
   })
 
-  if is_recorded { @attempt.later_moves.push(move) } else { show_saved() }
+  if is_recorded { @attempt.current_moves.push(move) } else { show_saved() }
 }
 
 pub fn open(recipient: Contact) {

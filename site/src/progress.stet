@@ -9,12 +9,13 @@ import ./temper { Ending }
 // Everyone's first try is on the same phone, so that friends can compare.
 const first_seed = 2
 
-// The early moves were made before there were follow-ups, and would mean something else now. Every
-// move since is a later one.
+// Each move is replayed by the rules that it was made under. The early ones are from before there
+// were follow-ups, and the later ones from before keys wore out. Every move since is a current one.
 pub data Attempt {
   seed: u32 = first_seed,
   early_moves: List<Move> = [],
   later_moves: List<Move> = [],
+  current_moves: List<Move> = [],
 }
 
 pub Attempt is Json { early_moves as "moves" }
@@ -38,7 +39,8 @@ pub fn Progress.resume(self, contact: Contact) -> Conversation {
   claim result.story == story_of(contact)
 
   // No move from before follow-ups is taken for one, or leaves a word on offer.
-  claim if @attempt_with(contact).later_moves.is_empty() {
+  spec saved = @attempt_with(contact)
+  claim if saved.later_moves.is_empty() and saved.current_moves.is_empty() {
     result.follow_ups.is_empty() and result.offer() is none
   }
 
@@ -46,6 +48,7 @@ pub fn Progress.resume(self, contact: Contact) -> Conversation {
   var conversation = Conversation(story_of(contact), attempt.seed)
   for move in attempt.early_moves { conversation.play_and_leave(move) }
   for move in attempt.later_moves { conversation.play(move) }
+  for move in attempt.current_moves { conversation.play(move) }
 
   conversation
 }
@@ -58,7 +61,8 @@ pub fn Progress.record_move(edit self, contact: Contact, shown: Attempt, move: M
   claim if result {
     @attempt_with(contact).seed == shown.seed
       and @attempt_with(contact).early_moves == shown.early_moves
-      and @attempt_with(contact).later_moves == shown.later_moves + [move]
+      and @attempt_with(contact).later_moves == shown.later_moves
+      and @attempt_with(contact).current_moves == shown.current_moves + [move]
   }
 
   claim every other: Contact {
@@ -68,14 +72,14 @@ pub fn Progress.record_move(edit self, contact: Contact, shown: Attempt, move: M
   claim @best_endings == old @best_endings
 
   if @attempt_with(contact) != shown { return false }
-  @attempts.get_or_insert(contact, Attempt {}).later_moves.push(move)
+  @attempts.get_or_insert(contact, Attempt {}).current_moves.push(move)
   true
 }
 
 // Only the try that the player was looking at is ever thrown away.
 pub fn Progress.start_over(edit self, contact: Contact, shown: Attempt, seed: u32) {
   claim if shown == old @attempt_with(contact) {
-    @attempt_with(contact) == Attempt { seed, early_moves: [], later_moves: [] }
+    @attempt_with(contact) == Attempt { seed, early_moves: [], later_moves: [], current_moves: [] }
   } else {
     identical(self, old self)
   }

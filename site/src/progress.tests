@@ -29,6 +29,14 @@ test "any saved moves give the same conversation when they're read back" (moves:
   expect resumed.peeks == played.peeks and resumed.hint == played.hint
 }
 
+test "a new move is kept apart from the older ones, and is replayed after them" {
+  older = `"seed":2,"moves":[{"send":["z"]}],"later_moves":[{"send":["x"]}]`
+  var progress = json.decode<Progress>(`{"attempts":[["sam",{OLDER}]]}`.replace("OLDER", older))
+  expect progress.record_move(:sam, progress.attempt_with(:sam), :send([:c]))
+  expect json.encode(progress).contains(older + `,"current_moves":[{"send":["c"]}]`)
+  expect sentence(progress.resume(:sam).sent.map(reading => reading.typed)) == "z x c"
+}
+
 // A save holds only a seed and moves. If an edit to the words, the costs or the search fails this
 // test, it would also rewrite conversations that people have already had.
 test "a first try that was saved by an earlier version replays as it was played" {
