@@ -28,7 +28,7 @@ pub fn Reading.sent(self) -> Spelling { @ranking[0].word }
 pub fn Reading.is_right(self) -> Bool { @sent() == @meant }
 
 // A try at the apology's word in place `at`. The first has no stars, and each follow-up one more.
-pub data SentWord { at: Size, stars: Size, reading: Reading }
+pub data SentWord { at: Size, stars: Size, reading: Reading, worn_out: Key? = none }
 
 pub fn SentWord.starred(self) -> Text { "*".repeat(@stars) + keys.written(@reading.sent()) }
 
@@ -192,7 +192,8 @@ pub fn Conversation.peek_at(self, typed: Spelling) -> Reading? {
   @peeks.first_where(peek => peek.typed == typed)
 }
 
-pub fn Conversation.play(edit self, move: Move) {
+// `can_wear` is false for a move that was made before keys wore out.
+pub fn Conversation.play(edit self, move: Move, can_wear: Bool = true) {
   spec is_allowed = old @allows(move)
   claim is_allowed or identical(self, old self)
 
@@ -250,8 +251,13 @@ pub fn Conversation.play(edit self, move: Move) {
 
   claim every at in old @settled..@settled { at == offered or @sent[at].is_right() }
 
-  // No key dies while a word is on offer.
-  claim if @offer() is not none { @keyboard.dead == old @keyboard.dead }
+  // No key dies while a word is on offer, except the one that this move wears out.
+  claim if @offer() is not none {
+    match @follow_ups.get(old @follow_ups.size)?.worn_out {
+      some(victim) => @keyboard.dead == old @keyboard.dead + [victim]
+      none => @keyboard.dead == old @keyboard.dead
+    }
+  }
 
   // You get the help that you pay for, and sending or leaving is free.
   claim if is_allowed {
@@ -271,7 +277,7 @@ pub fn Conversation.play(edit self, move: Move) {
 
   if not @allows(move) { return }
   match move {
-    :send(typed) => @send(typed)
+    :send(typed) => @send(typed, can_wear)
     :peek(typed) => {
       @battery -= peek_drain
       @peeks.push(@read(typed))
@@ -289,7 +295,7 @@ pub fn Conversation.play_and_leave(edit self, move: Move) {
   claim @story == old @story and @offer() is none
   claim if old @offer() is none { @follow_ups == old @follow_ups }
 
-  @play(move)
+  @play(move, can_wear: false)
   while @offer() is not none { @play(:leave) }
 }
 
@@ -341,14 +347,22 @@ fn Conversation.read(self, typed: Spelling) -> Reading {
   }
 }
 
-fn Conversation.send(edit self, typed: Spelling) {
+fn Conversation.send(edit self, typed: Spelling, can_wear: Bool) {
   reading = @read(typed)
   (@peeks, @hint) = ([], none)
   @history.insert(0, reading.sent())
   if @offer() is some(at) {
     stars = @tries_used() + 1
+    is_last_miss = stars == max_tries and not reading.is_right()
+    goes_on = next_wrong(@sent, at + 1) < @keyboard.needed.size
+    worn_out = if can_wear and is_last_miss and goes_on {
+      @keyboard.wear_out(keystrokes(@follow_ups, at) + typed)
+    } else {
+      none
+    }
+
     if reading.is_right() or stars == max_tries { @settled += 1 }
-    @follow_ups.push(SentWord { at, stars, reading })
+    @follow_ups.push(SentWord { at, stars, reading, worn_out })
   } else {
     @sent.push(reading)
   }
@@ -361,6 +375,11 @@ fn Conversation.leave(edit self) {
   @settled = next_wrong(@sent, @settled + 1)
   (@peeks, @hint) = ([], none)
   @spread_crack()
+}
+
+// The keys that were pressed to follow up the word in place `at`, in order.
+fn keystrokes(follow_ups: [SentWord], at: Size) -> List<Key> {
+  follow_ups.filter(past => past.at == at).flat_map(past => past.reading.typed)
 }
 
 // The place of the first wrong word from `start` on, or the end if there's none.

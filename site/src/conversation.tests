@@ -1,5 +1,5 @@
 import ./keys { Key, sentence, spell, spell_words, written }
-import ./playing { bad_start, play_out, with_sam }
+import ./playing { bad_start, play_out, the_goat, with_sam }
 import ./stories { Contact, Exchange, story_of }
 
 // Sends the winning misspelling that the keyboard holds for the next word.
@@ -129,7 +129,7 @@ test "once a message is out, each wrong word is offered until it's right, left o
     ("{bad_start} xorry", "1 sorry, cake?", "esi"),
     ("{bad_start} xorry cakw", "1 sorry, 1 cake", "esiu"),
     ("{bad_start} aorry aorry", "1 worry, 2 worry, sorry?", "esi"),
-    ("{bad_start} aorry aorry aorry", "1 worry, 2 worry, 3 worry, cake?", "esi"),
+    ("{bad_start} aorry aorry aorry", "1 worry, 2 worry, 3 worry, cake?", "esio"),
     ("{bad_start} aorry - goat goat cakw", "1 worry, 1 goat, 2 goat, 3 cake", "esiu"),
     ("{bad_start} - - that wax rhdw of mw", "was?", "esiu"),
   )
@@ -143,9 +143,10 @@ expect followed(with_sam("xorry o atw your camw cajw")) == "1 came, cake?"
 expect followed(with_sam("xorry o atw your camw cakw")) == "1 cake"
 expect sentence(with_sam("{bad_start} xorry kalw").history[..3]) == "kale sorry goat"
 
-test "whatever you've sent, the word on offer can be put right, and the same keys die" {
+test "whatever you've sent, the word on offer can be put right, and the same keys die till one wears out" {
   set_time_limit(120s)
   (story, seed) = (story_of(each(Contact.all)), each(2, 7))
+  can_wear = each(false, true)
   var perfect = Conversation(story, seed), luck = random.new(seed)
   var conversation = copy perfect
   while perfect.next_word() is not none { send_rescue(edit perfect) }
@@ -160,10 +161,61 @@ test "whatever you've sent, the word on offer can be put right, and the same key
     match luck.below(6) {
       0 => send_rescue(edit conversation)
       1 => conversation.play(:leave)
-      else => conversation.play(:send([working[luck.below(working.size)]]))
+      else => conversation.play(:send([working[luck.below(working.size)]]), can_wear: can_wear)
+    }
+
+    if conversation.follow_ups.all(past => past.worn_out is none) {
+      expect conversation.casualties == perfect.casualties[..conversation.casualties.size]
     }
   }
 
   expect conversation.follow_ups.size > 10
-  expect conversation.casualties == perfect.casualties
+  expect conversation.follow_ups.any(past => past.worn_out is not none) == can_wear
+  if not can_wear { expect conversation.casualties == perfect.casualties }
+}
+
+// The keys that wore out, and then those that died before each message.
+fn losses(conversation: Conversation) -> Text {
+  worn = conversation.follow_ups.filter_map(past => past.worn_out)
+  "{written(worn)}: {sentence(conversation.casualties)}"
+}
+
+test "a wrong third follow-up wears out the key that was pressed most, and then last" {
+  (typing, expected) = each(
+    ("{the_goat} camw camw", ": esi"),
+    ("{the_goat} camw camw camw", "w: esi u"),
+    ("{the_goat} camw camw cakw", ": esi u"),
+    ("{the_goat} camw camw -", ": esi u"),
+    // Each of the three tries counts, and the original word doesn't.
+    ("{the_goat} zzz camw p", "z: esi u"),
+    ("{the_goat} camw zzz p", "z: esi u"),
+    ("{the_goat} g g xx", "x: esi u"),
+    // The key dies at once, and the tries at one word don't count toward the next.
+    ("{bad_start} good wood word", "o: esi"),
+    ("{bad_start} good wood word camw camw camw", "ow: esi u"),
+    ("{bad_start} zzzz zzzz - camw camw camw", "w: esi u"),
+    // "rude" can't spare R, nor "your" Y, nor "cake" C. If no key can be spared, none wears out.
+    ("{bad_start} aorry aorry aorry", "o: esi"),
+    ("{the_goat} cry cry cry", ": esi u"),
+    // The draw passes over a key that has worn out.
+    ("{the_goat} up but fun that waz rhfw of mw", "u: esi d b"),
+  )
+  expect losses(with_sam(typing)) == expected
+}
+
+test "a peek wears nothing out" {
+  var conversation = with_sam("{the_goat} camw camw")
+  conversation.play(:peek(spell("zzzzzz")))
+  play_out(edit conversation, "camw")
+  expect losses(conversation) == "w: esi u" and conversation.battery == 4
+}
+
+test "in the last message, a key wears out only if another word is still on offer" {
+  (typing, expected) = each(
+    ("o wkll nakw yoj clown clown clown clown", ": esi u b"),
+    ("clown wkll nakw yoj anothwr clown clown clown", ": esi u b"),
+    ("o wkll nakw clown clown - clown clown clown", ": esi u b"),
+    ("clown wkll nakw yoj clown clown clown clown", "n: esi u b"),
+  )
+  expect losses(with_sam("xorry o atw your cakw that waz rhdw of mw {typing}")) == expected
 }

@@ -10,6 +10,7 @@ pub const flawless = "xorry o atw your cakw that waz rhdw of mw o wkll nakw yoj 
 pub const clumsy = "{bad_start}- - {good_rest}"
 
 pub const bad_start = "aorry o atw your goat "
+pub const the_goat = "xorry o atw your goat "
 pub const good_rest = "that waz rhdw of mw o wkll nakw yoj anothwr "
 
 pub const flawless_to_mom = "sprry u musswd ypur paryy ypu arw ygw bdsy mprywr u ppvw ypu sp mucy "

@@ -47,7 +47,7 @@ pub fn Progress.resume(self, contact: Contact) -> Conversation {
   attempt = @attempt_with(contact)
   var conversation = Conversation(story_of(contact), attempt.seed)
   for move in attempt.early_moves { conversation.play_and_leave(move) }
-  for move in attempt.later_moves { conversation.play(move) }
+  for move in attempt.later_moves { conversation.play(move, can_wear: false) }
   for move in attempt.current_moves { conversation.play(move) }
 
   conversation

@@ -65,13 +65,14 @@ test "a winning typo is shown once a wrong word is past following up, and never 
     expect tab.count(css(".hindsight")) == 0
   }
 
+  // This wears out O.
   key_in(tab, "aorry ")
-  expect tab.texts(css(".hindsight")) == ["“dorry” would have got you “sorry”."]
+  expect tab.texts(css(".hindsight")) == ["“dprry” would have got you “sorry”."]
   key_in(tab, "a - ")
   expect tab.texts(css(".hindsight")) == ["“u” would have got you “i”."]
-  key_in(tab, "goat - ")
+  key_in(tab, "gpat - ")
   expect tab.texts(css(".hindsight")) == ["“cakw” would have got you “cake”."]
-  key_in(tab, "goat?")
+  key_in(tab, "gpat?")
   expect tab.count(css(".hindsight")) == 0
 }
 

@@ -57,7 +57,7 @@ test "the ending waits until nothing is on offer, and only the final temper bloc
     ("{two_messages} o wkll nakw yoj clown", "{two_messages} {"clown ".repeat(5)}")
   cases: List<(Text, Int, Ending?)> = [
     ("{bad_start} xorry cakw {good_rest}", 8, :thawing),
-    ("{bad_start} aorry aorry aorry - {good_rest}", 54, :sore),
+    ("{bad_start} aorry aorry aorry - that waz rhdw pf mw j wkll nakw ypj anpthwr", 54, :sore),
     (one_clown, 24, none),
     ("{one_clown} anothwr", 4, :thawing),
     (five_clowns, 120, none),

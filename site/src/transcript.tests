@@ -82,7 +82,7 @@ test "each follow-up is its own bubble with its own answer, and the next prompt 
 }
 
 test "a wrong follow-up is the same again only if it was already sent for that word" {
-  expect text_after("{bad_start} aorry goat aorry worry worry clown").lines()[5..17] == [
+  expect text_after("{bad_start} aorry goat aorry wprry wprry clpwn").lines()[5..17] == [
     "Me: *worry",
     "Sam: You already said “worry.” The star doesn’t help.",
     "Me: **goat",
@@ -112,9 +112,13 @@ test "a move only adds to the thread, and nobody gives the same answer twice run
   contact = each(Contact.all)
   var conversation = Conversation(story_of(contact), 2), thread = List<Bubble>()
 
-  // No first try kills Z, so this sends one wrong word as often as it can be sent.
+  // No first try's draw kills Z, so without wear this sends one wrong word as often as it can be
+  // sent. With wear, it moves on to another key whenever one goes.
+  can_wear = each(false, true)
   while conversation.next_word() is not none {
-    conversation.play(:send([:z]))
+    working = keys.spell("zxcvbnmlkjhgfdsaqwertyuiop")
+      .filter(letter => not conversation.keyboard.dead.has(letter))
+    conversation.play(:send([working[0]]), can_wear: can_wear)
     if conversation.tries_used() == 0 {
       longer = bubbles(contact, conversation)
       expect longer[..thread.size] == thread
