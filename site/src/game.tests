@@ -2,7 +2,7 @@ import test_tabs { BrowserTab, css, open_tab, wait }
 
 import ./dictionary
 import ./keys { spell_words }
-import ./playing { bad_start, clumsy, good_rest, key_in }
+import ./playing { bad_start, clumsy, good_rest, key_in, the_goat }
 
 with test_tabs
 
@@ -135,19 +135,24 @@ test "whatever you do counts only if the screen shows the try that's saved" {
   expect tab.screen() == screen
 }
 
-// Opens what the page saved of Sam's first try before there were follow-ups.
-fn open_early_save(typing: Str, best_endings: Str = "") -> BrowserTab {
+// The moves that send each word, as they're listed in a save.
+fn saved_moves(typing: Str) -> Text {
   moves = spell_words(typing).map(typed => {
     `{"send":["KEYS"]}`.replace("KEYS", typed.map(letter => letter.name).join(`","`))
   })
 
+  moves.join(",")
+}
+
+// Opens what the page saved of Sam's first try before there were follow-ups.
+fn open_early_save(typing: Str, best_endings: Str = "") -> BrowserTab {
   save =
     `{"last_opened":"sam","attempts":[["sam",{"seed":2,"moves":[MOVES]}]],"best_endings":[BEST]}`
   tab = open_tab("/")
   tab.store(
     :local,
     "apologies",
-    save.replace("MOVES", moves.join(",")).replace("BEST", best_endings),
+    save.replace("MOVES", saved_moves(typing)).replace("BEST", best_endings),
   )
   tab.reload()
   tab
@@ -215,6 +220,55 @@ test "a tab that has fallen behind doesn't leave or follow up a word that it was
   key_in(tab, each("- ", "xorry "))
   expect tab.texts(css(".draft")) == ["*misspell “cake”"]
   expect tab.stored(:local, "apologies") == other.stored(:local, "apologies")
+}
+
+// Opens what the page saved of Sam's first try after follow-ups came, but before keys wore out.
+fn open_later_save(typing: Str) -> BrowserTab {
+  save = `{"last_opened":"sam","attempts":[["sam",{"seed":2,"moves":[],"later_moves":[MOVES]}]]}`
+  tab = open_tab("/")
+  tab.store(:local, "apologies", save.replace("MOVES", saved_moves(typing)))
+  tab.reload()
+  tab
+}
+
+test "a third try from before keys wore out wears out nothing, even once you've played on" {
+  tab = open_later_save("{the_goat} camw camw camw that waz")
+  expect tab.texts(css(".degrees, .current")) == ["74°", "rude"]
+  expect tab.texts(css(".aside"))[1..] == ["Your E, S and I keys died.", "Your U key died."]
+  key_in(tab, "rhdw ")
+  if each(true, false) { tab.reload() }
+  expect tab.texts(css(".degrees, .draft")) == ["70°", "that was rude type “of”"]
+  expect tab.texts(css(".key.dead")) == ["e", "u", "i", "s"]
+}
+
+test "a third try wears out a key for good, even if the first two are from before keys wore out" {
+  // In the second case, only the older tries pressed Z.
+  (older, worn, lost) = each(("camw camw", "W", "w e u i s"), ("zz zz", "Z", "e u i s z"))
+  tab = open_later_save("{the_goat} {older}")
+  expect tab.has_text(css(".composer .eyebrow"), "1 try left")
+  key_in(tab, "camw ")
+  if each(true, false) { tab.reload() } else { wait(10s) }
+  expect tab.texts(css(".key.dead")).join(" ") == lost
+  expect tab.is_visible("You wore out your {worn} key.")
+}
+
+test "a second tab loses the same key, even if the two take turns at the tries" {
+  set_time_limit(120s)
+  (first, second) = (open_tab("/"), open_tab("/"))
+  for (tab, typing) in [(first, "{bad_start}good "), (second, "wood "), (first, "word")] {
+    key_in(tab, typing)
+    wait(1s)
+  }
+
+  // What's half typed in the other tab neither counts, nor outlasts the key.
+  key_in(second, "zzzzzzo")
+  key_in(first, " ")
+  wait(10s)
+  for tab in [first, second, open_tab("/")] {
+    expect tab.texts(css(".key.dead")) == ["e", "i", "o", "s"]
+    expect tab.texts(css(".draft")) == ["*misspell “cake”"]
+    expect tab.texts(css(".aside")).last() == "You wore out your O key."
+  }
 }
 
 test "a save that can't be read gives a fresh start" {

@@ -26,6 +26,9 @@ pub fn bubbles(contact: Contact, conversation: Conversation) -> List<Bubble> {
     for past in conversation.follow_ups.filter(word => start <= word.at < end) {
       thread.push(:follow_up(past))
       thread.push(:theirs(comeback(contact, conversation, past, edit outcomes)))
+      if past.worn_out is some(worn) {
+        thread.push(:notice("You wore out your {worn.name.upper_ascii()} key."))
+      }
     }
 
     if conversation.offer() is some(at) and at < end { return thread }

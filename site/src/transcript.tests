@@ -1,4 +1,4 @@
-import ./playing { bad_start, flawless, hopeless, with_sam }
+import ./playing { bad_start, flawless, hopeless, the_goat, with_sam }
 import ./stories { story_of }
 
 fn text_after(typing: Str) -> Text { as_text(:sam, with_sam(typing)) }
@@ -82,19 +82,34 @@ test "each follow-up is its own bubble with its own answer, and the next prompt 
 }
 
 test "a wrong follow-up is the same again only if it was already sent for that word" {
-  expect text_after("{bad_start} aorry goat aorry wprry wprry clpwn").lines()[5..17] == [
+  expect text_after("{bad_start} aorry goat aorry wprry wprry clpwn").lines()[5..18] == [
     "Me: *worry",
     "Sam: You already said “worry.” The star doesn’t help.",
     "Me: **goat",
     "Sam: “goat”?? That was the CORRECTION?",
     "Me: ***worry",
     "Sam: “worry” again. So you meant it.",
+    "(You wore out your O key.)",
     "Me: *worry",
     "Sam: Oh good, now it’s “worry.” Much clearer.",
     "Me: **worry",
     "Sam: Stop trying to make “worry” happen.",
     "Me: ***clown",
     "Sam: “clown.” Lick the screen and try again.",
+  ]
+}
+
+test "a worn-out key is announced after their answer, and not again with the keys that die next" {
+  expect text_after("{the_goat} up but fun that waz rhfw of mw").lines()[9..] == [
+    "Me: ***fun",
+    "Sam: “fun.” Lick the screen and try again.",
+    "(You wore out your U key.)",
+    "Sam: It had my NAME on it.",
+    "(Your D key died.)",
+    "Me: that was rude of me",
+    "Sam: Yes. It was.",
+    "Sam: So what are you going to do about it?",
+    "(Your B key died.)",
   ]
 }
 
