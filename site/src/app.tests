@@ -1,7 +1,7 @@
 import test_tabs { css, open_tab }
 
 import ./keys { Key, distance }
-import ./playing { clumsy, key_in }
+import ./playing { clumsy, key_in, the_goat }
 
 with test_tabs
 
@@ -36,6 +36,29 @@ test "a small phone shows the running cost and the latest words, without scrolli
     expect tab.bounding_box(css(".thread")).height >= 110.0
     expect not tab.overflows_horizontally(css("html"))
   }
+}
+
+test "a small phone shows the last try's warning with the rest of the composer, without scrolling" {
+  set_time_limit(120s)
+  tab = open_tab("/")
+  tab.resize(375, 667)
+
+  // The second case has the longest word to follow up.
+  key_in(
+    tab,
+    each(
+      "{the_goat}camw camw ",
+      "xorry o atw your cakw that waz rhdw of mw o wkll nakw yoj clown clown clown ",
+    ),
+  )
+  boxes = tab.bounding_boxes(css("h1, .gamble, .leave, .brief, .space"))
+  expect boxes.size == 5
+  for box in boxes {
+    expect box.y >= 0.0 and box.y + box.height <= 667.0 and box.x + box.width <= 375.0
+  }
+
+  expect tab.bounding_box(css(".thread")).height >= 110.0
+  expect not tab.overflows_horizontally(css("html"))
 }
 
 test "the keys that touch on the screen are just those that cost 1" {

@@ -12,6 +12,7 @@ p { margin: 0 }
 .following-up { background: color-mix(in srgb, var(--blue) 12%, var(--screen)); box-shadow: 0 2px 0 var(--blue) inset }
 .following-up .eyebrow { color: var(--foreground) }
 .script small { color: var(--muted-foreground); font: 0.8rem var(--font-sans) }
+.gamble { color: var(--destructive); font-size: 0.8rem; font-weight: 700; line-height: 1.2 }
 
 .entry { display: flex; align-items: center; gap: 8px; margin-top: 6px }
 .leave { min-height: 36px; padding: 0 14px; border-radius: 18px; white-space: nowrap }

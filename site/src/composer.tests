@@ -74,9 +74,26 @@ test "a follow-up is free, but a hint doesn't outlast it, even if the word is st
   expect tab.texts(css(".battery, .current")) == ["3%", "sorry"]
 }
 
+test "only the last try at a word warns that a miss may cost a key" {
+  tab = open_tab("/")
+  for (typing, is_last) in [
+    (bad_start, false),
+    ("good ", false),
+    ("wood ", true),
+    ("word ", false),
+    ("camw ", false),
+    ("camw ", true),
+    ("camw ", false),
+  ] {
+    key_in(tab, typing)
+    expect tab.is_visible("Last try: a miss may cost you a key.") == is_last
+  }
+}
+
 test "How to play explains follow-ups" {
   tab = open_tab("/")
   tab.click("How to play")
   expect tab.has_text(role(:dialog), "you get 3 tries to follow up each wrong word")
   expect tab.has_text(role(:dialog), "Leave it gives the word up.")
+  expect tab.has_text(role(:dialog), "Miss all 3, and you may wear out a key")
 }

@@ -52,6 +52,7 @@ pub view Instructions() {
     "Once a message is out, you get {max_tries} tries to " <b>"follow up"</b>
     " each wrong word, as in “*cake”, through the same autocorrect. "
     "A right one wins back the degrees that the wrong word added, but a wrong one adds its own for good. "
+    "Miss all {max_tries}, and you may wear out a key that you pressed, the most hammered first. "
     <b>"Leave it"</b>
     " gives the word up. You’re only forgiven if every word was right the first time."
   </p>
