@@ -219,3 +219,54 @@ test "in the last message, a key wears out only if another word is still on offe
   )
   expect losses(with_sam("xorry o atw your cakw that waz rhdw of mw {typing}")) == expected
 }
+
+// The ticket's rule, the slow way: of the keys that a crack could take, the one that was
+// pressed most, and among equals the one that was pressed last.
+fn key_to_wear(keyboard: Keyboard, pressed: [Key]) -> Key? {
+  var best: Key? = none, most = 0
+  for used in pressed {
+    presses = pressed.count(other => other == used)
+    if presses < most { continue }
+    var trial = copy keyboard
+    trial.crack([used], 1)
+    if trial.dead.has(used) { (best, most) = (used, presses) }
+  }
+
+  best
+}
+
+test "however you hammer the keys, just the right ones wear out, and you're never stuck" {
+  set_time_limit(120s)
+  (contact, seed) = (each(Contact.all), each(2, 7))
+  var conversation = Conversation(story_of(contact), seed), luck = random.new(seed)
+  var tries = List<Spelling>()
+  while conversation.next_word() is some(meant) {
+    (before, offered) = (copy conversation, conversation.offer())
+    var mended = copy conversation
+    send_rescue(edit mended)
+    expect mended.history[0] == meant
+
+    // So few keys make for many ties.
+    var working = Key.all.filter(letter => not before.keyboard.dead.has(letter))
+    luck.shuffle(edit working)
+    typed = List.filled_by(luck.between(1, 4), _ => working[luck.below(3)])
+    conversation.play(:send(typed))
+    if offered is not none { tries.push(typed) }
+
+    is_last_miss = tries.size == 3 and conversation.history[0] != meant
+    expected = if is_last_miss and conversation.next_word() is not none {
+      key_to_wear(before.keyboard, tries.flat_map(keystrokes => keystrokes))
+    } else {
+      none
+    }
+
+    drawn = conversation.casualties[before.casualties.size..].flat_map(lost => lost)
+    worn =
+      conversation.keyboard.dead[before.keyboard.dead.size..].filter(lost => not drawn.has(lost))
+    expect worn.size <= 1 and worn.first() == expected
+    expect conversation.follow_ups.get(before.follow_ups.size)?.worn_out == expected
+    if conversation.offer() != offered { tries.clear() }
+  }
+
+  expect conversation.follow_ups.any(past => past.worn_out is not none)
+}

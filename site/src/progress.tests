@@ -29,6 +29,23 @@ test "any saved moves give the same conversation when they're read back" (moves:
   expect resumed.peeks == played.peeks and resumed.hint == played.hint
 }
 
+test "a conversation in which many keys wore out reads back as it was played" {
+  set_time_limit(120s)
+  contact = each(Contact.all)
+  var progress = Progress(), played = progress.resume(contact), luck = random.new(Int(contact))
+  while played.next_word() is not none {
+    working = keys.Key.all.filter(letter => not played.keyboard.dead.has(letter))
+    move = Move.send(List.filled_by(3, _ => working[luck.below(working.size)]))
+    played.play(move)
+    expect progress.record_move(contact, progress.attempt_with(contact), move)
+  }
+
+  resumed = json.decode<Progress>(json.encode(progress)).resume(contact)
+  expect played.follow_ups.count(past => past.worn_out is not none) >= 2
+  expect resumed.keyboard.dead == played.keyboard.dead
+  expect transcript.as_text(contact, resumed) == transcript.as_text(contact, played)
+}
+
 test "a new move is kept apart from the older ones, and is replayed after them" {
   older = `"seed":2,"moves":[{"send":["z"]}],"later_moves":[{"send":["x"]}]`
   var progress = json.decode<Progress>(`{"attempts":[["sam",{OLDER}]]}`.replace("OLDER", older))
