@@ -78,6 +78,16 @@ pub type Conversation {
   claim every later, next in @follow_ups {
     next.stars == 1 + @follow_ups[..later].count(past => past.at == next.at)
   }
+  // Only a wrong third follow-up wears out a key. It's one that was pressed in the tries at that
+  // word, and it stays dead.
+  claim every past in @follow_ups {
+    if past.worn_out is some(worn) {
+      past.stars == 3
+        and not past.reading.is_right()
+        and @keyboard.dead.has(worn)
+        and any tried in @follow_ups { tried.at == past.at and tried.reading.typed.has(worn) }
+    }
+  }
   // A peek or a hint is never left over from another word, history or keyboard.
   claim every peek in @peeks {
     peek.meant == @keyboard.needed.get(@place())
@@ -192,6 +202,11 @@ pub fn Conversation.peek_at(self, typed: Spelling) -> Reading? {
   @peeks.first_where(peek => peek.typed == typed)
 }
 
+// Every keystroke that has been sent to follow up the word in place `at`, in order.
+spec fn Conversation.pressed_for(self, at: Size) -> [Key] {
+  @follow_ups.filter(past => past.at == at).flat_map(past => past.reading.typed)
+}
+
 // `can_wear` is false for a move that was made before keys wore out.
 pub fn Conversation.play(edit self, move: Move, can_wear: Bool = true) {
   spec is_allowed = old @allows(move)
@@ -251,13 +266,26 @@ pub fn Conversation.play(edit self, move: Move, can_wear: Bool = true) {
 
   claim every at in old @settled..@settled { at == offered or @sent[at].is_right() }
 
-  // No key dies while a word is on offer, except the one that this move wears out.
-  claim if @offer() is not none {
-    match @follow_ups.get(old @follow_ups.size)?.worn_out {
-      some(victim) => @keyboard.dead == old @keyboard.dead + [victim]
-      none => @keyboard.dead == old @keyboard.dead
+  // A wrong third follow-up wears out the key that its three tries have worn most, of those that
+  // can be spared, unless it ends the conversation. No other move wears one out.
+  claim if @follow_ups.get(old @follow_ups.size) is some(latest) {
+    if can_wear
+        and latest.stars == 3
+        and not latest.reading.is_right()
+        and @next_word() is not none {
+      (old @keyboard).is_next_to_wear(latest.worn_out, @pressed_for(latest.at))
+    } else {
+      latest.worn_out is none
     }
   }
+
+  // That key dies at once. The only others to die are listed with the message that's beginning, so
+  // none does while a word is on offer.
+  claim @keyboard.dead
+    == old @keyboard.dead
+      + @follow_ups[old @follow_ups.size..].filter_map(past => past.worn_out)
+      + @casualties[old @casualties.size..].flat_map(lost => lost)
+  claim if @offer() is not none { @casualties == old @casualties }
 
   // You get the help that you pay for, and sending or leaving is free.
   claim if is_allowed {
@@ -352,23 +380,49 @@ fn Conversation.send(edit self, typed: Spelling, can_wear: Bool) {
   (@peeks, @hint) = ([], none)
   @history.insert(0, reading.sent())
   if @offer() is some(at) {
-    stars = @tries_used() + 1
-    is_last_miss = stars == max_tries and not reading.is_right()
-    goes_on = next_wrong(@sent, at + 1) < @keyboard.needed.size
-    worn_out = if can_wear and is_last_miss and goes_on {
-      @keyboard.wear_out(keystrokes(@follow_ups, at) + typed)
-    } else {
-      none
-    }
-
-    if reading.is_right() or stars == max_tries { @settled += 1 }
-    @follow_ups.push(SentWord { at, stars, reading, worn_out })
+    @follow_up(at, reading, can_wear)
   } else {
     @sent.push(reading)
+    @settled = next_wrong(@sent, @settled)
   }
 
-  @settled = next_wrong(@sent, @settled)
   @spread_crack()
+}
+
+// The last miss at a word wears out a key, if there's anything left to type.
+fn Conversation.follow_up(edit self, at: Size, reading: Reading, can_wear: Bool) {
+  proved require @offer() == at and reading.meant == @sent[at].meant
+  proved require @peeks.is_empty() and @hint is none
+  spec tries = old @tries_used() + 1
+  spec made = old @follow_ups.size
+  claim identical(self, Conversation {
+    ..old self,
+    keyboard: @keyboard,
+    follow_ups: @follow_ups,
+    settled: @settled,
+  })
+
+  claim @settled == if reading.is_right() or tries == 3 { next_wrong(@sent, at + 1) } else { at }
+  claim @follow_ups
+    == old @follow_ups
+      + [SentWord { at, stars: tries, reading, worn_out: @follow_ups[made].worn_out }]
+  claim @keyboard.dead == old @keyboard.dead + @follow_ups[made..].filter_map(past => past.worn_out)
+  claim if can_wear and tries == 3 and not reading.is_right() and @settled < @keyboard.needed.size {
+    (old @keyboard).is_next_to_wear(@follow_ups[made].worn_out, @pressed_for(at))
+  } else {
+    @follow_ups[made].worn_out is none
+  }
+
+  stars = @tries_used() + 1
+  if reading.is_right() or stars == max_tries { @settled = next_wrong(@sent, at + 1) }
+  is_last_miss = stars == max_tries and not reading.is_right()
+  worn_out = if can_wear and is_last_miss and @settled < @keyboard.needed.size {
+    @keyboard.wear_out(keystrokes(@follow_ups, at) + reading.typed)
+  } else {
+    none
+  }
+
+  @follow_ups.push(SentWord { at, stars, reading, worn_out })
 }
 
 fn Conversation.leave(edit self) {
@@ -377,13 +431,21 @@ fn Conversation.leave(edit self) {
   @spread_crack()
 }
 
-// The keys that were pressed to follow up the word in place `at`, in order.
+// The keys that were pressed in the tries so far at the word in place `at`.
 fn keystrokes(follow_ups: [SentWord], at: Size) -> List<Key> {
+  claim every used in result {
+    any past in follow_ups { past.at == at and past.reading.typed.has(used) }
+  }
+
   follow_ups.filter(past => past.at == at).flat_map(past => past.reading.typed)
 }
 
 // The place of the first wrong word from `start` on, or the end if there's none.
 fn next_wrong(sent: [Reading], start: Size) -> Size {
+  claim min(start, sent.size) <= result <= sent.size
+  claim result == sent.size or not sent[result].is_right()
+  claim every at in start..result { sent[at].is_right() }
+
   for at in start..sent.size {
     if not sent[at].is_right() { return at }
   }
@@ -394,6 +456,16 @@ fn next_wrong(sent: [Reading], start: Size) -> Size {
 // Keys die as each message begins. The more that it needs a letter, the likelier that is to go.
 fn Conversation.spread_crack(edit self) {
   proved require @hint is none  // A hint might use a key that's about to die.
+  claim identical(self, Conversation {
+    ..old self,
+    keyboard: @keyboard,
+    casualties: @casualties,
+    luck: @luck,
+  })
+
+  claim @keyboard.dead
+    == old @keyboard.dead + @casualties[old @casualties.size..].flat_map(lost => lost)
+  claim if @offer() is not none { @casualties == old @casualties }
 
   index = @story.exchange_at(@sent.size) else return
   if @story.start_of(index) != @sent.size or @offer() is not none { return }

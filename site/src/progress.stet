@@ -44,6 +44,11 @@ pub fn Progress.resume(self, contact: Contact) -> Conversation {
     result.follow_ups.is_empty() and result.offer() is none
   }
 
+  // No move from before keys wore out costs you one.
+  claim if saved.current_moves.is_empty() {
+    every past in result.follow_ups { past.worn_out is none }
+  }
+
   attempt = @attempt_with(contact)
   var conversation = Conversation(story_of(contact), attempt.seed)
   for move in attempt.early_moves { conversation.play_and_leave(move) }
