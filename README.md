@@ -13,6 +13,14 @@ been tried in Chromium.
     stet prove          # proves the claims
     stet release        # writes the site to site/dist
 
+## Open questions
+
+- **What should wear out if the apology can't spare the key that you hammered?** SPEC.md forbids
+  killing it, so the next of your keys goes. That's common: three of `aorry` cost you O, since
+  "rude" needs R and "your" needs Y. The other choice is for nothing to wear out.
+- **Should the warning show on a last try that would end the conversation?** It does, though no key
+  can wear out then.
+
 ## How to play
 
 Type the highlighted word as nearly as you can, on the phone's keys or your own, and press Space.
@@ -100,14 +108,15 @@ These are proved, for every input. Beside each is where its proof stops.
 | **The correction** costs no more than any other word. A tie goes to the word used most recently, and then to the first in the dictionary. A built-in word that's typed correctly is never replaced. (`autocorrect`) | That the dictionary is in alphabetical order. |
 | **The runners-up** are in order of cost and then of use, have their true costs, and leave out no better word. No word is shown twice, unless the dictionary repeats one. (`autocorrect`) | That the dictionary repeats none, that there are four runners-up, and that the alphabet settles their remaining ties. |
 | **Sending.** The same keystrokes and history always give the same correction. Until the apology is over, any keystrokes on the working keys can be sent. The correction goes out whether it's right or not, and no move unsends it. All of that goes for a follow-up too. (`conversation`) | That the page passes on just what you typed. |
-| **Follow-ups.** Once a message is out, each of its wrong words is offered in order, and no other word is. It stays on offer until it's left, put right or tried a third time, and never comes back. Each try has one more star, and uses no battery. No key dies on a move that leaves a word on offer. (`conversation`) | That the same keys die afterward, and the order of the bubbles and of the report's words. |
+| **Follow-ups.** Once a message is out, each of its wrong words is offered in order, and no other word is. It stays on offer until it's left, put right or tried a third time, and never comes back. Each try has one more star, and uses no battery. No key dies on a move that leaves a word on offer, unless that move wears it out. (`conversation`) | That the same keys die afterward until one has worn out, and the order of the bubbles and of the report's words. |
+| **Worn-out keys.** Only a wrong third follow-up wears out a key, never more than one, never one that wasn't pressed in those three tries, and never on the try that ends the conversation. Of the pressed keys that the search finds can be spared, it's the one pressed most, and then last. If there's such a key, it does die, on that very move. (`keyboard`, `conversation`) | That the search finds any key to spare, that the draw passes over a worn-out key, and the notice and the warning. |
 | **Winning back degrees.** A right follow-up takes back what its wrong word added, and a wrong one adds its own. No heat is taken back twice, so they're never cooler than the words that were right the first time made them. (`temper`) | That the chart and the composer show those degrees. |
-| **Dead keys.** While any key is dead, every word of the story's apology has a misspelling on the working keys, no longer than the word, that costs less as that word than as any other. No move changes the story or brings a key back. (`keyboard`, `conversation`) | That keys do die, and which and when. |
+| **Dead keys.** While any key is dead, every word of the story's apology has a misspelling on the working keys, no longer than the word, that costs less as that word than as any other. No move changes the story or brings a key back. (`keyboard`, `conversation`) | That keys do die before a message, and which and when. |
 | **You're never stuck.** Whatever you've sent so far, the next word, or the one on offer, can still be sent as meant. If no key is dead yet, that needs it to be a built-in word. (`conversation`) | That the stories use only built-in words, and that each of those has from 1 to 12 letters, which is as many as the page lets you type. |
 | **A peek** gives the very ranking that sending those keystrokes would, and **a hint** is a winning misspelling of the next word, or of the one on offer. Both are gone once a word is sent or left. They send nothing, leave the history and the keys alone, take away no help that you've paid for, and take their price from the battery only when they're given. (`conversation`) | That the prices are 1% and 2%, out of 5%. |
 | **The typo that "would have got you" a word** wins outright as that word, and is never given while that word can still be followed up. (`conversation`) | That it's given afterward, and that the page asks about the word that you picked. |
 | **Endings.** There's an ending exactly when every word is sent and nothing is on offer. You're forgiven exactly when every word arrived as meant the first time, which is when you finish at 0°. You're blocked exactly when you finish at 100° or more. (`temper`) | How much a wrong word adds, and the three endings between. |
-| **Progress.** A move is added to a person's try, or the try is started over, exactly when the saved try is the one that you were shown. Recording an ending keeps the most hearts that you've earned with them, and Blocked never replaces another ending. None of these touches anyone else's. A save from before follow-ups opens with none sent, and nothing on offer. (`progress`) | That the page records them and passes the try that it showed, that a save, old or new, reads back and replays as it was played, and that two tabs agree. |
+| **Progress.** A move is added to a person's try, or the try is started over, exactly when the saved try is the one that you were shown. Recording an ending keeps the most hearts that you've earned with them, and Blocked never replaces another ending. None of these touches anyone else's. A save from before follow-ups opens with none sent, and nothing on offer. One from before keys wore out opens with none worn out. (`progress`) | That the page records them and passes the try that it showed, that a save, old or new, reads back and replays as it was played, with the same keys lost, and that two tabs agree. |
 
 The word lists, the replies, the lookalikes, and all that the page draws and does are only tested.
 That includes which word is highlighted, for which a test plays all six apologies. That the cracks
@@ -126,8 +135,9 @@ the state, and the rest are views.
 A conversation is saved as its seed and its moves, so changing the words or the costs can change
 how a saved one replays. A test in progress.tests replays a first try for each person, and fails if
 one of those comes out differently. Another fails on any edit to the words, their tones or the
-starting histories. A third checks that saves from before follow-ups read just as they did then. Their
-moves are kept apart from later ones, since the same keystrokes would now be taken for follow-ups.
+starting histories. Two more check that saves from before follow-ups, and from before keys wore out,
+read just as they did then. Each of those versions' moves are kept in a list of their own, since the
+same keystrokes would now be taken for follow-ups, or cost a key.
 
 The page uses Stet's look, icons, tabs, dialog, toasts and data table. It leaves out
 widgets/shortcuts, since the keys here are typing and not commands, and widgets/tooltips, since
