@@ -100,30 +100,40 @@ another one saved about the same person, its next move only brings it up to date
 
 ## The rules it keeps
 
-These are proved, for every input. Beside each is where its proof stops.
+These are proved, for every input. Beside each is where its proof stops. A *move* is sending a word,
+leaving one, a peek or a hint. A typo *wins outright* if it costs less as its word than as any other.
 
 | Proved | Only tested |
 |-|-|
-| **Costs** are whole numbers. A word's cost is the cheapest of all the ways to line the keystrokes up with it, and the steps that explain it are such a way. A wrong key costs the fewest hops to the right one. (`keys`, `nearness`) | That the layout is QWERTY, and the other prices are 2 and 3. |
-| **The correction** costs no more than any other word. A tie goes to the word used most recently, and then to the first in the dictionary. A built-in word that's typed correctly is never replaced. (`autocorrect`) | That the dictionary is in alphabetical order. |
-| **The runners-up** are in order of cost and then of use, have their true costs, and leave out no better word. No word is shown twice, unless the dictionary repeats one. (`autocorrect`) | That the dictionary repeats none, that there are four runners-up, and that the alphabet settles their remaining ties. |
-| **Sending.** The same keystrokes and history always give the same correction. Until the apology is over, any keystrokes on the working keys can be sent. The correction goes out whether it's right or not, and no move unsends it. All of that goes for a follow-up too. (`conversation`) | That the page passes on just what you typed. |
-| **Follow-ups.** Once a message is out, each of its wrong words is offered in order, and no other word is. It stays on offer until it's left, put right or tried a third time, and never comes back. Each try has one more star, and uses no battery. No key dies on a move that leaves a word on offer, unless that move wears it out. (`conversation`) | That the same keys die afterward until one has worn out, and the order of the bubbles and of the report's words. |
-| **Worn-out keys.** Only a wrong third follow-up wears out a key, never more than one, never one that wasn't pressed in those three tries, and never on the try that ends the conversation. Of the pressed keys that the search finds can be spared, it's the one pressed most, and then last. If there's such a key, it does die, on that very move. (`keyboard`, `conversation`) | That the search finds any key to spare, that the draw passes over a worn-out key, and the notice and the warning. |
-| **Winning back degrees.** A right follow-up takes back what its wrong word added, and a wrong one adds its own. No heat is taken back twice, so they're never cooler than the words that were right the first time made them. (`temper`) | That the chart and the composer show those degrees. |
-| **Dead keys.** While any key is dead, every word of the story's apology has a misspelling on the working keys, no longer than the word, that costs less as that word than as any other. No move changes the story or brings a key back. (`keyboard`, `conversation`) | That keys do die before a message, and which and when. |
-| **You're never stuck.** Whatever you've sent so far, the next word, or the one on offer, can still be sent as meant. If no key is dead yet, that needs it to be a built-in word. (`conversation`) | That the stories use only built-in words, and that each of those has from 1 to 12 letters, which is as many as the page lets you type. |
-| **A peek** gives the very ranking that sending those keystrokes would, and **a hint** is a winning misspelling of the next word, or of the one on offer. Both are gone once a word is sent or left. They send nothing, leave the history and the keys alone, take away no help that you've paid for, and take their price from the battery only when they're given. (`conversation`) | That the prices are 1% and 2%, out of 5%. |
-| **The typo that "would have got you" a word** wins outright as that word, and is never given while that word can still be followed up. (`conversation`) | That it's given afterward, and that the page asks about the word that you picked. |
-| **Endings.** There's an ending exactly when every word is sent and nothing is on offer. You're forgiven exactly when every word arrived as meant the first time, which is when you finish at 0°. You're blocked exactly when you finish at 100° or more. (`temper`) | How much a wrong word adds, and the three endings between. |
-| **Progress.** A move is added to a person's try, or the try is started over, exactly when the saved try is the one that you were shown. Recording an ending keeps the most hearts that you've earned with them, and Blocked never replaces another ending. None of these touches anyone else's. A save from before follow-ups opens with none sent, and nothing on offer. One from before keys wore out opens with none worn out. (`progress`) | That the page records them and passes the try that it showed, that a save, old or new, reads back and replays as it was played, with the same keys lost, and that two tabs agree. |
+| **Costs** are whole numbers. A word's cost is that of the cheapest way to line your keystrokes up with it, and the steps that explain it add up to that. A wrong key costs the fewest hops to the right one. (`keys`, `nearness`) | That the layout is QWERTY. |
+| **The correction** is the cheapest word. A tie goes to the word used most recently, and then to the first in the dictionary. A built-in word that's typed correctly is never replaced. (`autocorrect`) | That the dictionary is in alphabetical order. |
+| **The runners-up** have their true costs, and leave out no better word. The cheapest comes first, and then the one used most recently. No word is shown twice, unless the dictionary repeats it. (`autocorrect`) | That the dictionary repeats none, that there are four runners-up, and that the alphabet settles their remaining ties. |
+| **Sending** a word or a follow-up. The same keystrokes and history always give the same correction. Until the apology is over, whatever you type on the working keys can be sent. The correction goes out whether it's right or not, and no move unsends it. (`conversation`) | That the page passes on just what you typed. |
+| **Follow-ups.** Once a message is out, each of its wrong words is offered in order, and no other word is. It stays on offer until it's left, put right or tried a third time, and never comes back. Each try has one more star, and uses no battery. The next message's keys don't die until nothing is on offer. (`conversation`) | That follow-ups don't change which keys die next, unless one has worn out. The order of the bubbles, and of the report's words. |
+| **Worn-out keys.** Only a wrong third follow-up wears out a key, never more than one, and never on the try that ends the conversation. Of the keys that you pressed in those three tries and that are found to be spare, it's the one pressed most, and among equals, last. If there's such a key, it dies at once. (`keyboard`, `conversation`) | Finding the spare keys: see below. |
+| **Winning back degrees.** A right follow-up takes back what its wrong word added, and a wrong one adds its own. Nothing is taken back twice, so at best, follow-ups cancel what the wrong words added. (`temper`) | |
+| **Dead keys.** While any key is dead, every word of the apology, even one that you've sent, has a typo on the working keys that wins outright and is no longer than the word. No move changes the apology or brings a key back. (`keyboard`, `conversation`) | That keys do die before each message, and which ones, even after one has worn out. |
+| **You're never stuck.** Whatever you've sent so far, the next word, or the one on offer, can still be sent as meant. If no key is dead yet, that needs it to be a built-in word. (`conversation`) | That the apologies use only built-in words, and that each fits in the 12 keystrokes that the page lets you type. |
+| **A peek** shows the same correction and runners-up that sending would. **A hint** wins outright as the next word, or as the one on offer. Both are gone once you send or leave a word. They use battery only when they're given, and never send a word, change the history, kill a key or take away help that you've paid for. (`conversation`) | |
+| **The typo that "would have got you" a word** wins outright as that word, and is never given while you can still follow that word up. (`conversation`) | That it's given afterward, and is for the word that you picked. |
+| **Endings.** There's an ending exactly when every word is sent and nothing is on offer. You're forgiven exactly when every word arrived as meant the first time, which is when you finish at 0°. You're blocked exactly when you finish at 100° or more. (`temper`) | The three endings between. |
+| **Saving.** A move or Try again changes a saved conversation exactly when that's the one you were shown. A new ending never costs you a heart, and Blocked never replaces another ending. What's saved for one person leaves the other five alone. (`progress`) | That the page saves each move and ending, and knows which conversation it showed. That a reload or a second tab shows it as you played it, with the same keys lost. |
+| **Old saves.** One from before follow-ups opens with no follow-up sent or on offer. One from before keys wore out opens with no key worn out. (`progress`) | That they otherwise read as you played them. |
 
-The word lists, the replies, the lookalikes, and all that the page draws and does are only tested.
-That includes which word is highlighted, for which a test plays all six apologies. That the cracks
-keep off the keys' labels has only been checked by eye.
+Several of those rules share these gaps.
 
-No proof says that the code can't panic. Indexes and sums that the compiler can't prove safe are
-checked as the page runs.
+- **Finding the spare keys.** A key is spare if every word has a typo that wins outright without it.
+  It's proved that only such keys die, but not that the search finds them, and it does miss some. So
+  a key that you pressed less may wear out in place of the one that you hammered.
+- **The numbers** are only tested: 2 for a missing letter and 3 for an extra one, the degrees that a
+  word adds or takes off, and the battery's 5%, 1% and 2%.
+- **All that the page draws and does** is only tested, such as which word is highlighted, the degrees
+  on show, the chart, the notices and the last try's warning. So are the word lists, the replies and
+  the lookalikes. That the cracks keep off the keys' labels has only been checked by eye.
+- **Older versions** aren't covered. A tab that's still running one drops the newer moves of all six
+  conversations when it saves, which it does even if you only pick another person.
+- **No proof says that the code can't panic.** Indexes and sums that the compiler can't prove safe
+  are checked as the page runs.
 
 ## The code
 
