@@ -56,3 +56,63 @@ All of it was on the built page, in Chromium.
 5. **A save that can't be read loses every heart without a word,** as README.md says. With its last two
    characters cut off, a save with Sam forgiven opened as a new game. The browser keeps the old text,
    but the page never mentions it. Should it say so?
+
+## 2027-01-08, a second look, at bd54666
+
+Three more small bugs, all in how the page handles taps, scrolling and keys. None gives a wrong
+correction or costs a heart. The code hasn't changed since the review above, so its findings stand.
+
+### What was tried
+
+All of it was on the released page, in Chromium, with touch emulated for phones and tablets. The
+rules weren't checked against a model again.
+
+- Focus and input: leaving the tab in mid-word, mixing clicks with real keys, held keys, arrows
+  through the contacts, typing behind How to play, and letters from other alphabets.
+- Layout: a scrolled thread, second taps on the last word, tablets, a phone on its side, the page
+  once hearts are earned, large text, dark mode and forced colors.
+- Saves: storage that's blocked, cleared in mid-game, or full and then freed, Back to a page that has
+  fallen behind, and Try again in another tab. Moves were lost only where the page said that it
+  couldn't save, or where storage was cleared.
+- The heaviest play: twelve conversations of 60 wrong words, two for each person, with 12 keys to a
+  word and up to 16 dead. No word took over 0.4 s, and each reopened in under 2 s with the same report.
+
+### Bugs
+
+1. **On a tablet, a second tap on the space bar can discard the conversation that it just finished.**
+   - Input: on an 820 by 1180 touch screen, in Sam's first try, send
+     `xorry o atw your cakw that waz rhdw of mw o wkll nakw yoj` and type `anothwr`. Tap the space
+     bar 25 pixels from its left end and 5 from its top, and tap there again 0.6 s later.
+   - Right answer: the second tap does nothing, as on a phone or a desktop. outro.stet says that it
+     "presses no button", and SPEC.md promises a look at the finished conversation.
+   - What it did: it pressed Try again, which now covers the top 10 pixels of that end of the bar.
+     The conversation and its report were gone for good, before Sam's last line had arrived. The
+     hearts were kept. It's the same at 1024 by 768. Taps less than half a second apart did no harm.
+
+2. **Once the thread is scrolled up a little, what you send and what they answer stay out of sight.**
+   - Input: on a 375 by 667 touch screen, in Sam's first try, send `xorry o atw your goat`. Drag the
+     thread back a little (13 pixels is enough), and then send `camw` three times.
+   - Right answer: sending shows your bubble and their answer, and then "You wore out your W key."
+     The thread has room for only about four lines there, so scrolling back is ordinary.
+   - What it did: the thread still ended at "“goat”? The lease says no pets." The three follow-ups,
+     their answers, both notices and the next prompt were all below it, with only the scroll bar to
+     say so. Ten more words didn't bring it down, and the farewell was hidden too. You can scroll
+     down by hand. One notch of the wheel hides the notice on a desktop as well.
+
+3. **After a visit to another tab, Space presses the last key that you clicked, and doesn't send.**
+   - Input: in Sam's first try, click the phone's keys `xorry` with the mouse. Switch to another
+     browser tab and back, and press the real Space.
+   - Right answer: "sorry" is sent, as it is without the visit. README.md has Space press a button
+     only "if you've tabbed to" it.
+   - What it did: the word became `xorryy`, and another Space made it `xorryyy`. If the last click
+     was on the phone's Backspace, Space erases a letter. The phone's own space bar still sends. This
+     breaks the same rule as bug 2 of the first review, but needs no dialog.
+
+### For the owner to decide
+
+1. **Should the whole keyboard still fit 375 by 667 once you have an ending?** The row of hearts
+   pushes the phone down, so the bottom 11 of the 36 pixels of Space, Peek and Hint are off the
+   screen. They still work, and the last try's warning is in view.
+2. **Should the page work with large text, or forced colors?** With the browser's font at 24 pixels on
+   375 by 667, the thread has no height while a word is on offer, so no answer can be read then. With
+   forced colors, a dead key differs from a working one only by its tilt and a faint crack.
