@@ -13,14 +13,6 @@ been tried in Chromium.
     stet prove          # proves the claims
     stet release        # writes the site to site/dist
 
-## Open questions
-
-- **What should wear out if the apology can't spare the key that you hammered?** SPEC.md forbids
-  killing it, so the next of your keys goes. That's common: three of `aorry` cost you O, since
-  "rude" needs R and "your" needs Y. The other choice is for nothing to wear out.
-- **Should the warning show on a last try that would end the conversation?** It does, though no key
-  can wear out then.
-
 ## How to play
 
 Type the highlighted word as nearly as you can, on the phone's keys or your own, and press Space.
@@ -63,14 +55,16 @@ before more keys die. Type it again and press Space, or press **Leave it** to gi
 ### Worn-out keys
 
 If the third follow-up to a word is wrong too, it can wear out one key, unless that try ends the
-conversation. The composer warns of that on every last try. Degrees and battery aren't affected.
+conversation. The composer warns of that on every last try, apart from one that will end the
+conversation. Degrees and battery aren't affected.
 
 - **It's the key that you pressed most** in those three tries, and among equals, the one that you
   pressed last. Only keystrokes that were sent count, so not the original word, a peek, or anything
   erased.
 - **A key that the apology can't spare is passed over,** as it is before a message: every word has
-  to keep a misspelling that wins outright. The next of your keys in that order goes instead, and if
-  none of them can be spared, nothing wears out.
+  to keep a misspelling that wins outright, even one that you're done with. The next of your keys in
+  that order goes instead, and if none of them can be spared, nothing wears out. That's common: three
+  of `aorry` cost you O, since "rude" needs R and "your" needs Y.
 - **It dies at once,** even with more words on offer, and is like any other dead key until the
   conversation ends. "You wore out your W key." follows their answer, in the thread and in Copy.
 - **It's extra.** Keys still die before each message by the same draw, which passes over any that
@@ -97,6 +91,11 @@ another one saved about the same person, its next move only brings it up to date
   start without saying so.
 - **The search for misspellings** stays near each word, so it may spare a key that it could have
   killed.
+- **On a small phone, the hearts push the keyboard down.** Once you have an ending, the bottom 11
+  pixels of Space, Peek and Hint are off a 375 by 667 screen. They still work.
+- **Large text can squeeze out the thread.** With the browser's font at 24 pixels on that screen, it
+  has no height while a word is on offer.
+- **With forced colors,** a dead key differs from a working one only by its tilt and a faint crack.
 
 ## The rules it keeps
 
