@@ -1,5 +1,5 @@
 // Helpers for tests that play a conversation, on the page or off it.
-import test_tabs { BrowserTab }
+import test_tabs { BrowserTab, css, open_blank_tab }
 
 import ./conversation { Conversation }
 import ./keys { spell }
@@ -12,6 +12,7 @@ pub const clumsy = "{bad_start}- - {good_rest}"
 pub const bad_start = "aorry o atw your goat "
 pub const the_goat = "xorry o atw your goat "
 pub const good_rest = "that waz rhdw of mw o wkll nakw yoj anothwr "
+pub const first_fourteen = "xorry o atw your cakw that waz rhdw of mw o wkll nakw yoj "
 
 pub const flawless_to_mom = "sprry u musswd ypur paryy ypu arw ygw bdsy mprywr u ppvw ypu sp mucy "
 
@@ -42,3 +43,24 @@ pub fn with_sam(typing: Str) -> Conversation {
 
 // Three messages of nothing but `typo`, with each of the wrong words left.
 pub fn hopeless(typo: Str) -> Text { ("{typo} ".repeat(5) + "- ".repeat(5)).repeat(3) }
+
+pub fn open_touch_screen(width: Int, height: Int) -> BrowserTab {
+  tab = open_blank_tab()
+  tab.add_touch_screen()
+  tab.resize(width, height)
+  tab.visit("/")
+  tab
+}
+
+// Taps or clicks a point of the window, whatever is there.
+pub fn press_at(tab: BrowserTab, x: F64, y: F64, by_touch: Bool = true) {
+  whole = tab.bounding_box(css("html"))
+  if by_touch {
+    tab.finger_down(css("html"), x - whole.x, y - whole.y)
+    tab.finger_up()
+  } else {
+    tab.point_at(css("html"), x - whole.x, y - whole.y)
+    tab.pointer_down()
+    tab.pointer_up()
+  }
+}
