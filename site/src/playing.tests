@@ -54,12 +54,13 @@ pub fn open_touch_screen(width: Int, height: Int) -> BrowserTab {
 
 // Taps or clicks a point of the window, whatever is there.
 pub fn press_at(tab: BrowserTab, x: F64, y: F64, by_touch: Bool = true) {
-  whole = tab.bounding_box(css("html"))
+  layer = css(if tab.count(css("dialog")) == 1 { "dialog" } else { "html" })
+  box = tab.bounding_box(layer)
   if by_touch {
-    tab.finger_down(css("html"), x - whole.x, y - whole.y)
+    tab.finger_down(layer, x - box.x, y - box.y)
     tab.finger_up()
   } else {
-    tab.point_at(css("html"), x - whole.x, y - whole.y)
+    tab.point_at(layer, x - box.x, y - box.y)
     tab.pointer_down()
     tab.pointer_up()
   }
