@@ -84,6 +84,8 @@ another one saved about the same person, its next move only brings it up to date
   saves.
 - **Try again** discards the finished conversation without asking, and draws the dead keys afresh.
   They may be the same ones, above all for Priya and Alex, whose words leave few keys to spare.
+- **For two seconds after the tap or click that ends a conversation,** another within 32 pixels of it
+  presses nothing. The same goes for one that closes How to play over a finished conversation.
 - **A save needn't outlast a change to the words or the costs.** It holds only your moves, so it
   would replay with other corrections.
 - **A save may not outlast a crash.** A browser that's killed can lose the last minute of play, and

@@ -8,6 +8,7 @@ import ./contacts { Contacts }
 import ./game
 import ./keypad
 import ./phone { Phone }
+import ./shield { Shield }
 import ./workbench { Instructions, Workbench }
 
 const config = site.Config { base: "./" }
@@ -24,6 +25,7 @@ view Page() {
       <Phone key={game.sitting}/>
       <Workbench/>
     </tabs.Panel>
+    <Shield/>
     <toasts.ToastList/>
   </main>
 }
@@ -35,7 +37,12 @@ view Help() {
     <Icon name={icons.info}/>"How to play"
   </button>
   if @is_open {
-    <dialog.Dialog class="panel" aria-label="Instructions" on.close={@is_open = false}>
+    <dialog.Dialog
+      class="panel"
+      aria-label="Instructions"
+      on.close={@is_open = false}
+      on.click={if not @is_open { shield.cover_if_over(event) }}
+    >
       <Instructions/>
       <button class="primary" on.click={@is_open = false}>"Got it"</button>
     </dialog.Dialog>

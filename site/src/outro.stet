@@ -30,8 +30,6 @@ pub view Outro() {
         <button class="primary" on.click={game.open(next)}>"Next: {next.title}"</button>
       }
     </div>
-
-    // These sit where the space bar was, so that a second tap on it presses no button.
     <Suggestions/>
   </div>
 }

@@ -1,5 +1,5 @@
 import random
-import test_tabs { BoundingBox, BrowserTab, css, wait }
+import test_tabs { BoundingBox, BrowserTab, css, role, wait }
 
 import ./playing { first_fourteen, flawless, key_in, open_touch_screen, press_at }
 
@@ -8,20 +8,24 @@ with test_tabs
 test "a second tap on the space bar keeps the conversation that the first one finished" {
   set_time_limit(120s)
   (width, height) = each((820, 1180), (1024, 768), (1280, 900))
-  pause = each(600ms, 1.5s)
   tab = open_touch_screen(width, height)
-  key_in(tab, "{first_fourteen}anothwr")
-  bar = tab.bounding_box("Space")
-  press_at(tab, bar.x + 25.0, bar.y + 5.0)
-  wait(pause)
-  press_at(tab, bar.x + 25.0, bar.y + 5.0)
-  if each(true, false) { tab.reload() }
-  expect tab.texts(css(".degrees, .outro h3")) == ["0°", "Forgiven"]
-  expect tab.count(css(".words button")) == 15
+  key_in(tab, first_fourteen)
+  unfinished = tab.stored(:local, "apologies")
+  for (pause, reloads) in [(600ms, false), (600ms, true), (1.5s, false), (1.5s, true)] {
+    tab.store(:local, "apologies", unfinished)
+    key_in(tab, "anothwr")
+    bar = tab.bounding_box("Space")
+    press_at(tab, bar.x + 25.0, bar.y + 5.0)
+    wait(pause)
+    press_at(tab, bar.x + 25.0, bar.y + 5.0)
+    if reloads { tab.reload() }
+    expect tab.texts(css(".degrees, .outro h3")) == ["0°", "Forgiven"]
+    expect tab.count(css(".words button")) == 15
 
-  wait(3s - pause)
-  tab.tap("Try again")
-  expect tab.texts(css(".degrees")) == ["60°"] and tab.count(css(".contacts .earned")) == 3
+    wait(3s - pause)
+    tab.tap("Try again")
+    expect tab.texts(css(".degrees")) == ["60°"] and tab.count(css(".contacts .earned")) == 3
+  }
 }
 
 // All that any of the ending's buttons would change.
@@ -64,7 +68,7 @@ test "a second tap doesn't reach Try again when the first one closed How to play
   set_time_limit(120s)
 
   // The backdrop is over Try again on the tablet, and Got it is on the phone.
-  (width, height) = each((1024, 1180), (390, 700))
+  (width, height) = each((1024, 1180), (390, 844))
   tab = open_touch_screen(width, height)
   key_in(tab, flawless)
   box = tab.bounding_box("Try again")
@@ -75,4 +79,22 @@ test "a second tap doesn't reach Try again when the first one closed How to play
     press_twice(tab, box, edit luck)
     wait(2s)
   }
+}
+
+test "the ending's buttons work at once from another spot, or after a word sent by the keyboard" {
+  set_time_limit(120s)
+  tab = open_touch_screen(820, 1180)
+  key_in(tab, "{first_fourteen}anothwr")
+  bar = tab.bounding_box("Space")
+  if each(true, false) {
+    press_at(tab, bar.x + 25.0, bar.y + 5.0)
+    tab.tap("Next: Mom")
+    expect tab.texts(css(".phone h2")) == ["Mom"]
+  } else {
+    tab.press_in(role(:button, "Space"), "enter")
+    tab.tap("Try again")
+    expect tab.texts(css(".degrees")) == ["60°"]
+  }
+
+  expect tab.count(css(".shield")) == 0
 }

@@ -4,6 +4,7 @@ import ./game
 import ./keypad { Keypad }
 import ./outro { Outro }
 import ./ranking { Suggestions }
+import ./shield
 import ./temper
 import ./thread { Thread }
 
@@ -22,9 +23,11 @@ pub view Phone() {
     </header>
     <Thread/>
     if game.meant is some(meant) {
-      <Composer meant={meant}/>
-      <Suggestions/>
-      <Keypad/>
+      <div role="presentation" on.click={shield.cover_if_over(event)}>
+        <Composer meant={meant}/>
+        <Suggestions/>
+        <Keypad/>
+      </div>
     } else {
       <Outro/>
     }
