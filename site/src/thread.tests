@@ -1,3 +1,4 @@
+import random
 import test_tabs { BrowserTab, css, wait }
 
 import ./playing { key_in, open_touch_screen, the_goat }
@@ -70,4 +71,58 @@ test "a thread that's scrolled back while they're typing stays there until the n
   key_in(tab, "that ")
   wait(1s)
   expect tab.texts(css(".degrees")) == ["54°"] and is_in_view(tab, "Your U key died.")
+}
+
+// How many pixels of the thread are out of sight above it.
+fn scrolled_past(tab: BrowserTab) -> F64 {
+  tab.bounding_box(css(".thread")).y - tab.bounding_box(css(".thread ol")).y
+}
+
+type Step = scroll | peek | hint | pause | send | leave
+
+test "the thread is at its end from each word that's sent or left, until you put it elsewhere" {
+  set_time_limit(120s)
+  var luck = random.new(each(1, 2, 3))
+  tab = open_touch_screen(375, 667)
+  key_in(tab, "z z z z z ")
+  wait(5s)
+
+  // This is none while the thread should be following.
+  var put_at: F64? = none
+  for _ in 0..40 {
+    step = Step.all[luck.below(Step.all.size)]
+    match step {
+      :scroll if scrolled_past(tab) > 0.0 => {
+        pixels = F64(luck.between(30, 200))
+        if luck.below(2) == 0 {
+          drag_back(tab, pixels)
+        } else {
+          tab.scroll_by(css(".thread"), 0.0, -pixels)
+        }
+
+        expect scrolled_back(tab) > 0.0
+        put_at = scrolled_past(tab)
+      }
+      :peek => key_in(tab, "z?")
+      :hint if tab.is_enabled("Hint") => tab.tap("Hint")
+      :send => {
+        key_in(tab, "{tab.texts(css(".key:not(.dead) .letter"))[0]} ")
+        put_at = none
+      }
+      :leave if tab.is_visible("Leave it") => {
+        tab.tap("Leave it")
+        put_at = none
+      }
+      else => wait(2s)
+    }
+
+    wait(500ms)
+    strayed = if put_at is some(top) {
+      (scrolled_past(tab) - top).abs()
+    } else {
+      scrolled_back(tab)
+    }
+
+    expect strayed < 1.0
+  }
 }
