@@ -32,6 +32,9 @@ If you've tabbed to a button, Space presses that instead.
   depending on the word. Finish at 0° to be forgiven. Finish at 100° or more, and you're blocked.
   Only the final temper counts, so you can pass 100° and come back.
 
+Whenever you send or leave a word, the thread goes to its end, and follows what arrives. If you
+scroll back, it stays there until you next send or leave one. Typing, Peek and Hint don't move it.
+
 ### Follow-ups
 
 Once a message has gone out, each of its wrong words is offered in order, before the next prompt and

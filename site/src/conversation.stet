@@ -160,6 +160,9 @@ pub fn Conversation.tries_used(self) -> Size {
   if @follow_ups.last() is some(latest) and latest.at == @settled { latest.stars } else { 0 }
 }
 
+// A number that goes up just when a word is sent or left.
+pub fn Conversation.headway(self) -> Int { @sent.size + @follow_ups.size + @settled }
+
 // The word that you're trying to say, or none once the apology is over.
 pub fn Conversation.next_word(self) -> Spelling? {
   claim result == @story.exchanges.flat_map(exchange => exchange.meant).get(@place())
@@ -286,6 +289,12 @@ pub fn Conversation.play(edit self, move: Move, can_wear: Bool = true) {
       + @follow_ups[old @follow_ups.size..].filter_map(past => past.worn_out)
       + @casualties[old @casualties.size..].flat_map(lost => lost)
   claim if @offer() is not none { @casualties == old @casualties }
+
+  claim if is_allowed and move is :send(_) | :leave {
+    @headway() > old @headway()
+  } else {
+    @headway() == old @headway()
+  }
 
   // You get the help that you pay for, and sending or leaving is free.
   claim if is_allowed {

@@ -1,15 +1,12 @@
-/* A reversed column stays scrolled to its newest message. */
 .thread {
   flex: 1;
-  display: flex;
-  flex-direction: column-reverse;
   min-height: 0;
   overflow-y: auto;
   scrollbar-width: thin;
   outline-offset: -2px;
 }
 
-ol { display: flex; flex-direction: column; gap: 5px; margin: 0 0 auto; padding: 12px; list-style: none }
+ol { display: flex; flex-direction: column; gap: 5px; margin: 0; padding: 12px; list-style: none }
 li { animation: arrive 0.25s ease-out }
 
 .bubble { max-width: 82%; padding: 7px 13px; border-radius: 18px; font-size: 0.97rem; line-height: 1.3 }
