@@ -65,3 +65,13 @@ pub fn press_at(tab: BrowserTab, x: F64, y: F64, by_touch: Bool = true) {
     tab.pointer_up()
   }
 }
+
+// Presses Tab, at least once, until the target has the focus.
+pub fn tab_to(tab: BrowserTab, target: Str) {
+  for _ in 0..60 {
+    tab.press("tab")
+    if tab.is_focused(target) { return }
+  }
+
+  panic("Tab never reached {target}")
+}
