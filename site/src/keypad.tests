@@ -1,6 +1,7 @@
+import random
 import test_tabs { BrowserTab, css, open_tab, role }
 
-import ./playing { key_in, tab_to }
+import ./playing { key_in, tab_to, the_goat }
 
 with test_tabs
 
@@ -42,4 +43,53 @@ test "Space opens How to play once you've tabbed to it, and again after Escape" 
     tab.press("escape")
     expect tab.texts(css(".degrees, .draft")) == ["60°", "xorry"]
   }
+}
+
+type Step = click | tab | type_letter | visit | open_help
+
+test "whatever came before, Space presses a button that you tabbed to, and otherwise sends" {
+  set_time_limit(120s)
+  var luck = random.new(each(1, 2))
+  tab = open_tab("/")
+  key_in(tab, the_goat)
+  start = tab.stored(:local, "apologies")
+  var outcomes = Set<Bool>()
+  for _ in 0..20 {
+    tab.store(:local, "apologies", start)
+    key_in(tab, "xxxx")
+    var has_tabbed = false
+    for _ in 0..luck.between(1, 4) {
+      match Step.all[luck.below(Step.all.size)] {
+        :click => {
+          buttons = ["Sam Roommate", "y", "s, dead", "Backspace", "Peek", "Hint"]
+          button = buttons[luck.below(buttons.size)]
+          if tab.is_disabled(button) { continue }
+          tab.click(button)
+          has_tabbed = false
+        }
+        :tab => {
+          tab.press(if luck.below(2) == 0 { "tab" } else { "shift+tab" })
+          has_tabbed = true
+        }
+        :type_letter => key_in(tab, "x")
+        :visit => visit_another_tab(tab)
+        :open_help => {
+          tab.click("How to play")
+          has_tabbed = false
+
+          // Nothing that's done in there reaches the button that the focus goes back to.
+          if luck.below(2) == 0 { tab.press("tab") }
+          if luck.below(2) == 0 { tab.click("Got it") } else { tab.press("escape") }
+        }
+      }
+    }
+
+    should_send = not has_tabbed or tab.count(css("button:focus:not(.space)")) == 0
+    tab.press("space")
+    expect (tab.texts(css(".draft > b")) == ["**"]) == should_send
+    outcomes.add(should_send)
+    if tab.count(css("dialog")) == 1 { tab.press("escape") }
+  }
+
+  expect outcomes.size == 2
 }
