@@ -14,8 +14,8 @@ import ./workbench { Instructions, Workbench }
 const config = site.Config { base: "./" }
 
 view Page() {
-  <main on.keydown={keypad.hear(event)}>
-    <header on.keydown={keypad.keep_space(event)}>
+  <main on.keydown={keypad.hear(event)} on.mousedown={keypad.hear_click(event)}>
+    <header>
       <h1>"Sorry for the " <span class="typo">"Typos"</span></h1>
       <p class="pitch">"Six people deserve an apology. Your phone has dead keys, and opinions."</p>
       <Contacts/>

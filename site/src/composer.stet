@@ -2,7 +2,6 @@
 import ./aim { AimInBrief }
 import ./conversation { Reading, max_tries }
 import ./game
-import ./keypad
 import ./keys { Spelling, written }
 import ./misspellings
 import ./temper
@@ -43,9 +42,7 @@ pub view Composer(meant: Spelling) {
         if game.typed.is_empty() { <span class="nudge">{nudge(meant)}</span> }
       </div>
       if @offer is not none {
-        <div on.keydown={keypad.keep_space(event)}>
-          <button class="leave" on.click={leave()}>"Leave it"</button>
-        </div>
+        <button class="leave" on.click={leave()}>"Leave it"</button>
       }
     </div>
     <AimInBrief meant={meant}/>

@@ -1,4 +1,5 @@
 // The keys on the screen, and the real ones that work them.
+import browser
 import icons { Icon }
 
 import ./conversation { hint_drain, peek_drain }
@@ -9,6 +10,10 @@ import ./nearness { missing_cost }
 
 // The key that was just pressed, which lights up or, if it's dead, rattles.
 var struck: Key? = none
+
+// What was last clicked or tapped, unless the keyboard has moved the focus since. The focus's own
+// events can't tell, since a browser also hands it back after a dialog or a visit to another tab.
+var clicked: Node? = none
 
 // The letter to aim for next. The keys round it show their distances if it's dead.
 live target: Key? = if game.meant is some(meant) {
@@ -26,13 +31,31 @@ action strike(letter: Key) {
   @struck = none
 }
 
+pub fn hear_click(event: PointerEvent) {
+  @clicked = browser.event_of(event.handle)?.target?.as<Node>()
+}
+
+// Someone who has tabbed to a button expects Space to press it. A click gives a button the focus
+// too, but whoever clicked it still expects Space to send.
+fn is_on_tabbed_button() -> Bool {
+  button = document.query_selector("button:focus") else return false
+  last = @clicked else return true
+
+  // If what was clicked has gone, as Got it does, the focus was only handed on.
+  last.is_connected and not button.contains(last)
+}
+
 pub fn hear(event: KeyEvent) {
   if event.ctrl or event.meta or event.alt or game.is_over { return }
   match event.key {
+    "Tab" => {
+      @clicked = none
+      return
+    }
     "Backspace" => game.erase()
     "?" => game.peek()
     // With nothing to send, Space is left to press whichever button has the focus.
-    " " if not game.typed.is_empty() => game.send()
+    " " if not game.typed.is_empty() and not is_on_tabbed_button() => game.send()
     else => strike(Key.from_name(event.key.lower_ascii()) else return)
   }
 
@@ -40,26 +63,11 @@ pub fn hear(event: KeyEvent) {
 
   // Otherwise Enter or a second Space would press the last button that was clicked.
   if not game.is_over { Window.focus("draft") }
-}
-
-// Someone who has tabbed to a button expects Space to press it, and not to send their word. This
-// goes on a group of buttons, which gets the focus itself if the one that had it is disabled.
-pub fn keep_space(event: KeyEvent) {
-  if event.key == " " and not event.target_is_self { event.stop_propagation() }
+  @clicked = none
 }
 
 pub view Keypad() {
-  // A click gives a key the focus too, but whoever clicked it still expects Space to send.
-  var was_clicked = false
-
-  <div
-    class="keypad"
-    role="group"
-    aria-label="Keyboard"
-    on.focusin={@was_clicked = false}
-    on.mouseup={@was_clicked = true}
-    on.keydown={if not @was_clicked { keep_space(event) }}
-  >
+  <div class="keypad" role="group" aria-label="Keyboard">
     for letter in Key.all {
       <LetterKey letter={letter}/>
     }
