@@ -97,3 +97,29 @@ test "How to play explains follow-ups" {
   expect tab.has_text(role(:dialog), "Leave it gives the word up.")
   expect tab.has_text(role(:dialog), "Miss all 3, and you may wear out a key")
 }
+
+test "a double press of Leave it gives up one word, and the next keeps its three tries" {
+  set_time_limit(120s)
+  by_touch = each(false, true)
+  tab = open_tab("/")
+  key_in(tab, bad_start)
+  for _ in 0..2 {
+    if by_touch { tab.tap("Leave it") } else { tab.click("Leave it") }
+    wait(150ms)
+  }
+
+  if each(false, true) { tab.reload() }
+  expect tab.texts(css(".degrees, .composer .eyebrow, .current"))
+    == ["70°", "Follow-up · 3 tries left · 14° to win back", "cake"]
+  key_in(tab, "cakw ")
+  expect tab.texts(css(".degrees")) == ["56°"]
+}
+
+test "two presses of Leave it a second apart leave both words" {
+  tab = open_tab("/")
+  key_in(tab, bad_start)
+  tab.click("Leave it")
+  wait(1s)
+  tab.click("Leave it")
+  expect tab.texts(css(".degrees, .current")) == ["70°", "that"]
+}
