@@ -1,3 +1,4 @@
+import random
 import test_tabs { css, open_tab, role, wait }
 
 import ./playing { bad_start, key_in }
@@ -122,4 +123,34 @@ test "two presses of Leave it a second apart leave both words" {
   wait(1s)
   tab.click("Leave it")
   expect tab.texts(css(".degrees, .current")) == ["70°", "that"]
+}
+
+test "however Leave it is hammered, it leaves a word just when half a second has passed since the last" {
+  set_time_limit(120s)
+  var luck = random.new(each(1, 2, 3))
+  tab = open_tab("/")
+  key_in(tab, "z z z z z ")
+  words = ["sorry", "i", "ate", "your", "cake"]
+  var left = 0, since_left = 1s
+  while left < 4 {
+    key_in(tab, "z")
+    typed = tab.texts(css(".typed"))
+    match luck.below(4) {
+      0 => tab.click("Leave it")
+      1 => tab.tap("Leave it")
+      2 => tab.press_in(role(:button, "Leave it"), "space")
+      else => tab.press_in(role(:button, "Leave it"), "enter")
+    }
+
+    // A press that's ignored keeps the typing, and doesn't put off the next one.
+    is_ignored = since_left < 500ms
+    if not is_ignored { (left, since_left) = (left + 1, 0s) }
+    expect tab.texts(css(".current")) == [Text(words[left])]
+    expect tab.texts(css(".typed")) == if is_ignored { typed } else { [""] }
+    expect tab.is_focused(css(".draft"))
+
+    pause = [0ms, 150ms, 300ms, 600ms][luck.below(4)]
+    wait(pause)
+    since_left += pause
+  }
 }
