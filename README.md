@@ -40,6 +40,7 @@ scroll back, it stays there until you next send or leave one. Typing, Peek and H
 
 Once a message has gone out, each of its wrong words is offered in order, before the next prompt and
 before more keys die. Type it again and press Space, or press **Leave it** to give it up for good.
+A press of Leave it is ignored if it comes less than half a second after the one that left a word.
 
 - **You get three tries** at a word, starred "\*goat", "\*\*goat" and "\*\*\*cake". Each is corrected
   like any word, joins the history, and goes out as its own bubble. Until a key has worn out, the

@@ -8,6 +8,11 @@ import ./temper
 import ./thread { Words }
 import ./transcript
 
+const double_press_ms = 500.0
+
+// The time stamp of the press that last left a word.
+var left_at: F64? = none
+
 pub view Composer(meant: Spelling) {
   live lookalikes =
     misspellings.lookalikes(meant, game.dead, game.chat.history).map(word => written(word))
@@ -42,15 +47,21 @@ pub view Composer(meant: Spelling) {
         if game.typed.is_empty() { <span class="nudge">{nudge(meant)}</span> }
       </div>
       if @offer is not none {
-        <button class="leave" on.click={leave()}>"Leave it"</button>
+        <button class="leave" on.click={leave(event)}>"Leave it"</button>
       }
     </div>
     <AimInBrief meant={meant}/>
   </div>
 }
 
-fn leave() {
-  game.leave()
+fn leave(press: PointerEvent) {
+  // The second half of a double press would give up a word that hasn't been seen on offer. It's
+  // timed by its stamp, since it may have had to wait while the first was worked out.
+  is_double = @left_at is some(earlier) and press.time_stamp - earlier < double_press_ms
+  if not is_double {
+    game.leave()
+    @left_at = press.time_stamp
+  }
 
   // Otherwise Enter or Space would leave the next word too.
   if not game.is_over { Window.focus("draft") }

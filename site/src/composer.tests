@@ -43,6 +43,7 @@ test "Leave it discards half a word, and a Space or Enter after it doesn't leave
     tab.press_in(role(:button, "Leave it"), "space")
   }
 
+  wait(1s)
   tab.press(each("space", "enter"))
   expect tab.texts(css(".draft")) == ["*misspell “cake”"]
   key_in(tab, "- th")

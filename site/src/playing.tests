@@ -1,5 +1,5 @@
 // Helpers for tests that play a conversation, on the page or off it.
-import test_tabs { BrowserTab, css, open_blank_tab }
+import test_tabs { BrowserTab, css, open_blank_tab, wait }
 
 import ./conversation { Conversation }
 import ./keys { spell }
@@ -16,11 +16,15 @@ pub const first_fourteen = "xorry o atw your cakw that waz rhdw of mw o wkll nak
 
 pub const flawless_to_mom = "sprry u musswd ypur paryy ypu arw ygw bdsy mprywr u ppvw ypu sp mucy "
 
-// Presses the real keyboard's key for each letter and space. A dash and its space click Leave it.
+// Presses the real keyboard's key for each letter and space. A dash and its space click Leave it,
+// after a pause so that it's no double click.
 pub fn key_in(tab: BrowserTab, text: Str) {
   for letter in text.replace("- ", "-").chars {
     match letter {
-      '-' => tab.click("Leave it")
+      '-' => {
+        wait(500ms)
+        tab.click("Leave it")
+      }
       ' ' => tab.press("space")
       else => tab.press("{letter}")
     }
