@@ -1,7 +1,7 @@
-import test_tabs { css, open_tab }
+import test_tabs { BrowserTab, css, open_tab, role, wait }
 
 import ./keys { Key, distance }
-import ./playing { clumsy, key_in, the_goat }
+import ./playing { clumsy, key_in, open_touch_screen, the_goat }
 
 with test_tabs
 
@@ -59,6 +59,29 @@ test "a small phone shows the last try's warning with the rest of the composer, 
 
   expect tab.bounding_box(css(".thread")).height >= 110.0
   expect not tab.overflows_horizontally(css("html"))
+}
+
+// Whether the open dialog shows the whole of its heading, and of the paragraph after that.
+fn shows_beginning(tab: BrowserTab) -> Bool {
+  frame = tab.bounding_box(role(:dialog))
+  tab.bounding_boxes(css("dialog h2, dialog h2 + p")).all(box => {
+    0.0 <= frame.y <= box.y and box.y + box.height <= frame.y + frame.height
+  })
+}
+
+test "on a small phone, How to play opens at its heading every time" {
+  set_time_limit(120s)
+  (width, height) = each((375, 667), (320, 568))
+  tab = open_touch_screen(width, height)
+  for _ in 0..2 {
+    tab.tap("How to play")
+    wait(1s)
+    expect tab.has_text(css("dialog h2 + p"), "Some keys are dead") and shows_beginning(tab)
+    tab.scroll_by(role(:dialog), 0.0, 1000.0)
+    expect not shows_beginning(tab)
+    tab.tap("Got it")
+    wait(1s)
+  }
 }
 
 test "the keys that touch on the screen are just those that cost 1" {
