@@ -1,3 +1,4 @@
+import random
 import test_tabs { BrowserTab, css, open_tab, role, wait }
 
 import ./keys { Key, distance }
@@ -80,6 +81,27 @@ test "on a small phone, How to play opens at its heading every time" {
     tab.scroll_by(role(:dialog), 0.0, 1000.0)
     expect not shows_beginning(tab)
     tab.tap("Got it")
+    wait(1s)
+  }
+}
+
+test "How to play opens at its heading on any screen, however it's opened and closed" {
+  set_time_limit(120s)
+  var luck = random.new(1)
+  tab = open_tab("/")
+  for _ in 0..12 {
+    tab.resize(luck.between(320, 900), luck.between(320, 900))
+    match luck.below(3) {
+      0 => tab.click("How to play")
+      1 => tab.tap("How to play")
+      else => tab.press_in(role(:button, "How to play"), "enter")
+    }
+
+    wait(1s)
+    expect shows_beginning(tab)
+    tab.scroll_by(role(:dialog), 0.0, F64(luck.below(600)))
+    tab.press(["escape", "space", "enter"][luck.below(3)])
+    expect tab.count(role(:dialog)) == 0
     wait(1s)
   }
 }
