@@ -17,8 +17,8 @@ been tried in Chromium.
 
 Type the highlighted word as nearly as you can, on the phone's keys or your own, and press Space.
 Backspace takes back keystrokes, but nothing takes back a correction. More keys die as you go.
-If you've tabbed to a button since your last click, Space presses that instead. While How to play is
-open, nothing is typed or sent.
+If you've tabbed to a button since your last click, Space presses that instead. How to play opens at
+its heading, and nothing is typed or sent while it's open.
 
 - **Costs.** A wrong key costs 1 for each hop to the right one, a missing letter costs 2, and an
   extra letter costs 3. The cheapest word wins.

@@ -33,11 +33,19 @@ view Page() {
 view Help() {
   var is_open = false
 
-  <button class="ghost help" on.click={@is_open = true}>
+  fn open() {
+    @is_open = true
+
+    // Got it has the focus, so the browser would start at the bottom.
+    Window.scroll("instructions", 0, 0)
+  }
+
+  <button class="ghost help" on.click={open()}>
     <Icon name={icons.info}/>"How to play"
   </button>
   if @is_open {
     <dialog.Dialog
+      id="instructions"
       class="panel"
       aria-label="Instructions"
       on.close={@is_open = false}
