@@ -116,7 +116,7 @@ leaving one, a peek or a hint. A typo *wins outright* if it costs less as its wo
 | **The runners-up** have their true costs, and leave out no better word. The cheapest comes first, and then the one used most recently. No word is shown twice, unless the dictionary repeats it. (`autocorrect`) | That the dictionary repeats none, that there are four runners-up, and that the alphabet settles their remaining ties. |
 | **Sending** a word or a follow-up. The same keystrokes and history always give the same correction. Until the apology is over, whatever you type on the working keys can be sent. The correction goes out whether it's right or not, and no move unsends it. (`conversation`) | That the page passes on just what you typed. |
 | **Follow-ups.** Once a message is out, each of its wrong words is offered in order, and no other word is. It stays on offer until it's left, put right or tried a third time, and never comes back. Each try has one more star, and uses no battery. The next message's keys don't die until nothing is on offer. (`conversation`) | That follow-ups don't change which keys die next, unless one has worn out. The order of the bubbles, and of the report's words. |
-| **Worn-out keys.** Only a wrong third follow-up wears out a key, never more than one, and never on the try that ends the conversation. Of the keys that you pressed in those three tries and that are found to be spare, it's the one pressed most, and among equals, last. If there's such a key, it dies at once. (`keyboard`, `conversation`) | Finding the spare keys: see below. |
+| **Worn-out keys.** Only a wrong third follow-up wears out a key, never more than one, and never on the try that ends the conversation. Of the keys that you pressed in those three tries and that are found to be spare, it's the one pressed most, and among equals, last. If there's such a key, it dies at once. A warning is due before each third try that doesn't end the conversation, and before no other word, so no key wears out without one. (`keyboard`, `conversation`) | Finding the spare keys: see below. That the composer shows the warning when it's due. |
 | **Winning back degrees.** A right follow-up takes back what its wrong word added, and a wrong one adds its own. Nothing is taken back twice, so at best, follow-ups cancel what the wrong words added. (`temper`) | |
 | **Dead keys.** While any key is dead, every word of the apology, even one that you've sent, has a typo on the working keys that wins outright and is no longer than the word. No move changes the apology or brings a key back. (`keyboard`, `conversation`) | That keys do die before each message, and which ones, even after one has worn out. |
 | **You're never stuck.** Whatever you've sent so far, the next word, or the one on offer, can still be sent as meant. If no key is dead yet, that needs it to be a built-in word. (`conversation`) | That the apologies use only built-in words, and that each fits in the 12 keystrokes that the page lets you type. |
@@ -134,8 +134,9 @@ Several of those rules share these gaps.
 - **The numbers** are only tested: 2 for a missing letter and 3 for an extra one, the degrees that a
   word adds or takes off, and the battery's 5%, 1% and 2%.
 - **All that the page draws and does** is only tested, such as which word is highlighted, the degrees
-  on show, the chart, the notices and the last try's warning. So are the word lists, the replies and
-  the lookalikes. That the cracks keep off the keys' labels has only been checked by eye.
+  on show, the chart, the notices, second taps, what Space presses and where things scroll to. So are
+  the word lists, the replies and the lookalikes. That the cracks keep off the keys' labels has only
+  been checked by eye.
 - **Older versions** aren't covered. A tab that's still running one drops the newer moves of all six
   conversations when it saves, which it does even if you only pick another person.
 - **No proof says that the code can't panic.** Indexes and sums that the compiler can't prove safe

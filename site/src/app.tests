@@ -2,7 +2,7 @@ import random
 import test_tabs { BrowserTab, css, open_tab, role, wait }
 
 import ./keys { Key, distance }
-import ./playing { clumsy, key_in, open_touch_screen, the_goat }
+import ./playing { clumsy, first_fourteen, key_in, open_touch_screen, the_goat }
 
 with test_tabs
 
@@ -44,16 +44,15 @@ test "a small phone shows the last try's warning with the rest of the composer, 
   tab = open_tab("/")
   tab.resize(375, 667)
 
-  // The second case has the longest word to follow up.
-  key_in(
-    tab,
-    each(
-      "{the_goat}camw camw ",
-      "xorry o atw your cakw that waz rhdw of mw o wkll nakw yoj clown clown clown ",
-    ),
+  // The second case has the longest word to follow up. It's the last, so it has no warning.
+  (typing, warnings) = each(
+    ("{the_goat}camw camw ", 1),
+    ("{first_fourteen}clown clown clown ", 0),
+    (first_fourteen.replace("yoj ", "clown ".repeat(4)), 1),
   )
+  key_in(tab, typing)
   boxes = tab.bounding_boxes(css("h1, .gamble, .leave, .brief, .space"))
-  expect boxes.size == 5
+  expect boxes.size == 4 + warnings
   for box in boxes {
     expect box.y >= 0.0 and box.y + box.height <= 667.0 and box.x + box.width <= 375.0
   }

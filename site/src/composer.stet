@@ -98,7 +98,7 @@ view Offer(wrong: Reading) {
     <small>" arrived, but you meant "</small>
     <Wanted word={wrong.meant} is_done={false} is_current={true}/>
   </p>
-  if tries_left == 1 { <p class="gamble">"Last try: a miss may cost you a key."</p> }
+  if game.chat.is_key_at_stake() { <p class="gamble">"Last try: a miss may cost you a key."</p> }
 }
 
 view Wanted(word: Spelling, is_done: Bool, is_current: Bool) {

@@ -1,7 +1,7 @@
 import random
 import test_tabs { css, open_tab, role, wait }
 
-import ./playing { bad_start, key_in }
+import ./playing { bad_start, first_fourteen, key_in }
 
 with test_tabs
 
@@ -90,6 +90,30 @@ test "only the last try at a word warns that a miss may cost a key" {
     key_in(tab, typing)
     expect tab.is_visible("Last try: a miss may cost you a key.") == is_last
   }
+}
+
+test "there's no warning on a last try that will end the conversation" {
+  tab = open_tab("/")
+  key_in(tab, "{first_fourteen}clown clown clown ")
+  expect tab.texts(css(".degrees, .composer .eyebrow, .gamble"))
+    == ["64°", "Follow-up · 1 try left · 20° to win back"]
+}
+
+test "in the last message, a last try has the warning only if another word is still to be offered" {
+  set_time_limit(120s)
+  tab = open_tab("/")
+  key_in(tab, first_fourteen.replace("yoj ", "clown ".repeat(4)))
+  expect tab.texts(css(".degrees, .current, .gamble"))
+    == ["88°", "you", "Last try: a miss may cost you a key."]
+  key_in(tab, "clown ")
+  expect tab.texts(css(".degrees")) == ["108°"]
+  key_in(tab, "goat goat ")
+  expect tab.texts(css(".degrees, .composer .eyebrow, .gamble"))
+    == ["136°", "Follow-up · 1 try left · 20° to win back"]
+  key_in(tab, "goat ")
+  wait(60s)
+  expect tab.texts(css(".degrees, .outro h3")) == ["150°", "Blocked"]
+  expect tab.texts(css(".aside", showing: "wore out")) == ["You wore out your N key."]
 }
 
 test "How to play explains follow-ups" {

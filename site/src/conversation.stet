@@ -160,6 +160,12 @@ pub fn Conversation.tries_used(self) -> Size {
   if @follow_ups.last() is some(latest) and latest.at == @settled { latest.stars } else { 0 }
 }
 
+// Whether this is the last try at the word on offer, and the conversation will go on after it.
+pub fn Conversation.is_key_at_stake(self) -> Bool {
+  at = @offer() else return false
+  @tries_used() == max_tries - 1 and next_wrong(@sent, at + 1) < @keyboard.needed.size
+}
+
 // A number that goes up just when a word is sent or left.
 pub fn Conversation.headway(self) -> Int { @sent.size + @follow_ups.size + @settled }
 
@@ -282,7 +288,16 @@ pub fn Conversation.play(edit self, move: Move, can_wear: Bool = true) {
     }
   }
 
-  // That key dies at once. The only others to die are listed with the message that's beginning, so
+  // A key is said to be at stake before every third try that doesn't end the conversation, and
+  // before no other word. You never lose one without that warning.
+  claim if move is :send(_) and is_allowed {
+    old @is_key_at_stake()
+      == (offered is not none and old @tries_used() == 2 and @next_word() is not none)
+  }
+
+  claim if @follow_ups.get(old @follow_ups.size)?.worn_out is not none { old @is_key_at_stake() }
+
+  // A worn-out key dies at once. The only others to die are listed with the message that's beginning, so
   // none does while a word is on offer.
   claim @keyboard.dead
     == old @keyboard.dead
@@ -290,6 +305,7 @@ pub fn Conversation.play(edit self, move: Move, can_wear: Bool = true) {
       + @casualties[old @casualties.size..].flat_map(lost => lost)
   claim if @offer() is not none { @casualties == old @casualties }
 
+  // Every word that's sent or left makes headway, and nothing else does.
   claim if is_allowed and move is :send(_) | :leave {
     @headway() > old @headway()
   } else {
