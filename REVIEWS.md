@@ -1,5 +1,8 @@
 # Reviews
 
+The bugs below have all been fixed, and the owner has settled the questions. README.md says what
+holds today.
+
 ## 2027-01-08, at c147764
 
 Two small bugs, both in How to play. None was found in the rules, the degrees or the saves.
