@@ -6,7 +6,7 @@ your favor. Wrong corrections are sent anyway, people answer them, you can try t
 an asterisk, and a report at the end shows how much worse you made things.
 
 It's a page of HTML and SVG, written in Stet. Stet's pages are experimental, and this one has only
-been tried in Chromium.
+been tried in Chromium, with touch emulated. Its page tests run there too.
 
     stet run --watch    # serves it at http://127.0.0.1:8080
     stet test           # runs the tests
@@ -68,8 +68,8 @@ conversation. Degrees and battery aren't affected.
   erased.
 - **A key that the apology can't spare is passed over,** as it is before a message: every word has
   to keep a misspelling that wins outright, even one that you're done with. The next of your keys in
-  that order goes instead, and if none of them can be spared, nothing wears out. That's common: three
-  of `aorry` cost you O, since "rude" needs R and "your" needs Y.
+  that order goes instead, and if none of them can be spared, nothing wears out. That's common:
+  three of `aorry` cost you O, since "rude" needs R and "your" needs Y.
 - **It dies at once,** even with more words on offer, and is like any other dead key until the
   conversation ends. "You wore out your W key." follows their answer, in the thread and in Copy.
 - **It's extra.** Keys still die before each message by the same draw, which passes over any that
@@ -89,8 +89,8 @@ another one saved about the same person, its next move only brings it up to date
   saves.
 - **Try again** discards the finished conversation without asking, and draws the dead keys afresh.
   They may be the same ones, above all for Priya and Alex, whose words leave few keys to spare.
-- **For two seconds after the tap or click that ends a conversation,** another within 32 pixels of it
-  presses nothing. The same goes for one that closes How to play over a finished conversation.
+- **For two seconds after the tap or click that ends a conversation,** another within 32 pixels of
+  it presses nothing. The same goes for one that closes How to play over a finished conversation.
 - **A save needn't outlast a change to the words or the costs.** It holds only your moves, so it
   would replay with other corrections.
 - **A save may not outlast a crash.** A browser that's killed can lose the last minute of play, and
@@ -134,9 +134,9 @@ Several of those rules share these gaps.
 - **The numbers** are only tested: 2 for a missing letter and 3 for an extra one, the degrees that a
   word adds or takes off, and the battery's 5%, 1% and 2%.
 - **All that the page draws and does** is only tested, such as which word is highlighted, the degrees
-  on show, the chart, the notices, second taps, what Space presses and where things scroll to. So are
-  the word lists, the replies and the lookalikes. That the cracks keep off the keys' labels has only
-  been checked by eye.
+  on show, the chart, the notices, second taps, what Space presses and where things scroll to. So
+  are the word lists, the replies and the lookalikes. That the cracks keep off the keys' labels has
+  only been checked by eye.
 - **Older versions** aren't covered. A tab that's still running one drops the newer moves of all six
   conversations when it saves, which it does even if you only pick another person.
 - **No proof says that the code can't panic.** Indexes and sums that the compiler can't prove safe

@@ -297,8 +297,8 @@ pub fn Conversation.play(edit self, move: Move, can_wear: Bool = true) {
 
   claim if @follow_ups.get(old @follow_ups.size)?.worn_out is not none { old @is_key_at_stake() }
 
-  // A worn-out key dies at once. The only others to die are listed with the message that's beginning, so
-  // none does while a word is on offer.
+  // A worn-out key dies at once. The only others to die are listed with the message that's
+  // beginning, so none does while a word is on offer.
   claim @keyboard.dead
     == old @keyboard.dead
       + @follow_ups[old @follow_ups.size..].filter_map(past => past.worn_out)
