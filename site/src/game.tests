@@ -1,8 +1,8 @@
 import test_tabs { BrowserTab, css, open_tab, wait }
 
 import ./dictionary
-import ./keys { spell_words }
 import ./playing { bad_start, clumsy, good_rest, key_in, the_goat }
+import ./saves { open_save, read_save, save_of, write_save }
 
 with test_tabs
 
@@ -55,7 +55,7 @@ test "a tab follows another's new try, even if that begins with the same dead ke
   tab = open_tab("/")
 
   // Like the first try, this one loses E, S and I. But then it loses W, and not U.
-  tab.store(:local, "apologies", `{"attempts":[["sam",{"seed":180,"moves":[]}]]}`)
+  write_save(tab, save_of(seed: 180))
   key_in(tab, "xorry o atw your cakw ")
   expect tab.texts(css(".key.dead")) == ["w", "e", "i", "s"]
   tab.reload()
@@ -66,14 +66,14 @@ test "a tab follows another's help, even if the battery comes to the same" {
   tab = open_tab("/")
   key_in(tab, "x?o?")
   expect tab.texts(css(".battery")) == ["3%"]
-  tab.store(:local, "apologies", `{"attempts":[["sam",{"seed":2,"moves":["hint"]}]]}`)
+  write_save(tab, save_of(without_follow_ups: "!"))
   expect tab.texts(css(".lookalikes")) == ["Type dorry and it wins outright."]
 }
 
 // Gives `tab` the save from another browser, without telling it. That's what a tab finds if it was
 // frozen while another one was played.
 fn miss_save(tab: BrowserTab, other: BrowserTab) {
-  tab.store(:local, "apologies", other.stored(:local, "apologies"), is_heard: false)
+  write_save(tab, read_save(other), is_heard: false)
 }
 
 test "a tab that has fallen behind doesn't save its typo as a later word" {
@@ -100,19 +100,11 @@ test "if two tabs send at the same instant, the one whose save was lost follows 
   (tab, other) = (open_tab("/"), open_tab("/", browser: "other"))
   key_in(tab, "xorry ")
   key_in(other, "aorry ")
-  tab.store(:local, "apologies", other.stored(:local, "apologies"))
+  write_save(tab, read_save(other))
   key_in(tab, "o ")
   expect tab.texts(css(".draft")) == ["worry i misspell “ate”"]
   tab.reload()
   expect tab.texts(css(".draft")) == ["worry i misspell “ate”"]
-}
-
-// A save in which Sam has been sent the same typo `count` times. These seeds never kill Z.
-fn save_after(seed: Int, count: Size) -> Text {
-  moves = List.filled(count, `{"send":["z"]}`).join(",")
-  `{"last_opened":"sam","attempts":[["sam",{"seed":SEED,"moves":[MOVES]}]],"best_endings":[]}`
-    .replace("SEED", "{seed}")
-    .replace("MOVES", moves)
 }
 
 test "whatever you do counts only if the screen shows the try that's saved" {
@@ -120,11 +112,14 @@ test "whatever you do counts only if the screen shows the try that's saved" {
   shown = each(0, 14, 15)
   (seed, count) = each((2, 0), (2, 14), (2, 15), (180, 14), (180, 15))
   tab = open_tab("/")
-  tab.store(:local, "apologies", save_after(2, shown))
-  tab.store(:local, "apologies", save_after(seed, count), is_heard: false)
+
+  // Neither seed ever kills Z.
+  missed = save_of(seed: seed, without_follow_ups: "z ".repeat(count))
+  write_save(tab, save_of(seed: 2, without_follow_ups: "z ".repeat(shown)))
+  write_save(tab, missed, is_heard: false)
   key_in(tab, "z")
   tab.click(if shown == 15 { "Try again" } else { each("Space", "Peek", "Hint") })
-  has_counted = tab.stored(:local, "apologies") != save_after(seed, count)
+  has_counted = read_save(tab) != missed
   expect has_counted == (seed == 2 and count == shown)
 
   // Either way, the tab ends up showing the save. Half a word is no part of that.
@@ -135,31 +130,8 @@ test "whatever you do counts only if the screen shows the try that's saved" {
   expect tab.screen() == screen
 }
 
-// The moves that send each word, as they're listed in a save.
-fn saved_moves(typing: Str) -> Text {
-  moves = spell_words(typing).map(typed => {
-    `{"send":["KEYS"]}`.replace("KEYS", typed.map(letter => letter.name).join(`","`))
-  })
-
-  moves.join(",")
-}
-
-// Opens what the page saved of Sam's first try before there were follow-ups.
-fn open_early_save(typing: Str, best_endings: Str = "") -> BrowserTab {
-  save =
-    `{"last_opened":"sam","attempts":[["sam",{"seed":2,"moves":[MOVES]}]],"best_endings":[BEST]}`
-  tab = open_tab("/")
-  tab.store(
-    :local,
-    "apologies",
-    save.replace("MOVES", saved_moves(typing)).replace("BEST", best_endings),
-  )
-  tab.reload()
-  tab
-}
-
 test "a conversation that was finished before follow-ups stays finished, with its hearts" {
-  tab = open_early_save("{bad_start}{good_rest}", best_endings: `["sam","thawing"]`)
+  tab = open_save(save_of(without_follow_ups: "{bad_start}{good_rest}", best_ending: "thawing"))
   expect tab.texts(css(".degrees, .outro h3")) == ["30°", "Mostly forgiven"]
   expect tab.texts(css(".mine"))
     == ["worry i ate your goat", "that was rude of me", "i will bake you another"]
@@ -167,7 +139,7 @@ test "a conversation that was finished before follow-ups stays finished, with it
 }
 
 test "a message that went out before follow-ups isn't offered, but the next one is" {
-  tab = open_early_save(bad_start)
+  tab = open_save(save_of(without_follow_ups: bad_start))
   expect tab.texts(css(".degrees, .current")) == ["70°", "that"] and not tab.is_visible("Leave it")
   expect tab.texts(css(".key.dead")) == ["e", "u", "i", "s"]
   key_in(tab, "that wax rhdw of mw ")
@@ -176,7 +148,7 @@ test "a message that went out before follow-ups isn't offered, but the next one 
 }
 
 test "a message that was begun before follow-ups can be followed up" {
-  tab = open_early_save("aorry o")
+  tab = open_save(save_of(without_follow_ups: "aorry o"))
   expect tab.texts(css(".current")) == ["ate"]
   key_in(tab, "atw your cakw ")
   if each(true, false) { tab.reload() }
@@ -219,20 +191,11 @@ test "a tab that has fallen behind doesn't leave or follow up a word that it was
   miss_save(tab, other)
   key_in(tab, each("- ", "xorry "))
   expect tab.texts(css(".draft")) == ["*misspell “cake”"]
-  expect tab.stored(:local, "apologies") == other.stored(:local, "apologies")
-}
-
-// Opens what the page saved of Sam's first try after follow-ups came, but before keys wore out.
-fn open_later_save(typing: Str) -> BrowserTab {
-  save = `{"last_opened":"sam","attempts":[["sam",{"seed":2,"moves":[],"later_moves":[MOVES]}]]}`
-  tab = open_tab("/")
-  tab.store(:local, "apologies", save.replace("MOVES", saved_moves(typing)))
-  tab.reload()
-  tab
+  expect read_save(tab) == read_save(other)
 }
 
 test "a third try from before keys wore out wears out nothing, even once you've played on" {
-  tab = open_later_save("{the_goat} camw camw camw that waz")
+  tab = open_save(save_of(without_wear: "{the_goat} camw camw camw that waz"))
   expect tab.texts(css(".degrees, .current")) == ["74°", "rude"]
   expect tab.texts(css(".aside"))[1..] == ["Your E, S and I keys died.", "Your U key died."]
   key_in(tab, "rhdw ")
@@ -244,7 +207,7 @@ test "a third try from before keys wore out wears out nothing, even once you've 
 test "a third try wears out a key for good, even if the first two are from before keys wore out" {
   // In the second case, only the older tries pressed Z.
   (older, worn, lost) = each(("camw camw", "W", "w e u i s"), ("zz zz", "Z", "e u i s z"))
-  tab = open_later_save("{the_goat} {older}")
+  tab = open_save(save_of(without_wear: "{the_goat} {older}"))
   expect tab.has_text(css(".composer .eyebrow"), "1 try left")
   key_in(tab, "camw ")
   if each(true, false) { tab.reload() } else { wait(10s) }
@@ -272,9 +235,7 @@ test "a second tab loses the same key, even if the two take turns at the tries" 
 }
 
 test "a save that can't be read gives a fresh start" {
-  tab = open_tab("/")
-  tab.store(:local, "apologies", `{"attempts":[["sam",{"seed":-1`)
-  tab.reload()
+  tab = open_save(`{"attempts":[["sam",{"seed":-1`)
   key_in(tab, "xorry ")
   tab.reload()
   expect tab.texts(css(".draft")) == ["sorry misspell “i”"]

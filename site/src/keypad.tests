@@ -2,6 +2,7 @@ import random
 import test_tabs { BrowserTab, css, open_tab, role }
 
 import ./playing { key_in, tab_to, the_goat }
+import ./saves { read_save, write_save }
 
 with test_tabs
 
@@ -52,10 +53,10 @@ test "whatever came before, Space presses a button that you tabbed to, and other
   var luck = random.new(each(1, 2))
   tab = open_tab("/")
   key_in(tab, the_goat)
-  start = tab.stored(:local, "apologies")
+  start = read_save(tab)
   var outcomes = Set<Bool>()
   for _ in 0..20 {
-    tab.store(:local, "apologies", start)
+    write_save(tab, start)
     key_in(tab, "xxxx")
     var has_tabbed = false
     for _ in 0..luck.between(1, 4) {

@@ -2,6 +2,7 @@ import random
 import test_tabs { BoundingBox, BrowserTab, css, role, wait }
 
 import ./playing { first_fourteen, flawless, key_in, open_touch_screen, press_at }
+import ./saves { read_save, write_save }
 
 with test_tabs
 
@@ -10,9 +11,9 @@ test "a second tap on the space bar keeps the conversation that the first one fi
   (width, height) = each((820, 1180), (1024, 768), (1280, 900))
   tab = open_touch_screen(width, height)
   key_in(tab, first_fourteen)
-  unfinished = tab.stored(:local, "apologies")
+  unfinished = read_save(tab)
   for (pause, reloads) in [(600ms, false), (600ms, true), (1.5s, false), (1.5s, true)] {
-    tab.store(:local, "apologies", unfinished)
+    write_save(tab, unfinished)
     key_in(tab, "anothwr")
     bar = tab.bounding_box("Space")
     press_at(tab, bar.x + 25.0, bar.y + 5.0)
@@ -30,7 +31,7 @@ test "a second tap on the space bar keeps the conversation that the first one fi
 
 // All that any of the ending's buttons would change.
 fn outcome(tab: BrowserTab) -> (Text?, Text?, List<Text>) {
-  (tab.stored(:local, "apologies"), tab.copied(), tab.texts(css("[aria-pressed=true], dialog")))
+  (read_save(tab), tab.copied(), tab.texts(css("[aria-pressed=true], dialog")))
 }
 
 // Presses about the same spot twice, from 0.1 to 1.9 s apart, and expects nothing of the second.
@@ -54,10 +55,10 @@ test "however a tap ends a conversation, on any screen, another on that spot pre
   var luck = random.new(each(1, 2))
   tab = open_touch_screen(1280, 900)
   key_in(tab, "{first_fourteen}{typing}")
-  unfinished = tab.stored(:local, "apologies")
+  unfinished = read_save(tab)
   for _ in 0..8 {
     tab.resize(luck.between(320, 1400), luck.between(700, 1200))
-    tab.store(:local, "apologies", unfinished)
+    write_save(tab, unfinished)
     key_in(tab, "anothwr")
     press_twice(tab, tab.bounding_box(button), edit luck)
     wait(2s)

@@ -4,6 +4,7 @@ import sha256
 
 import ./dictionary
 import ./keys { sentence, spell_words, written }
+import ./saves { save_of }
 import ./transcript
 
 test "only a better ending replaces the best one" {
@@ -47,11 +48,16 @@ test "a conversation in which many keys wore out reads back as it was played" {
 }
 
 test "a new move is kept apart from the older ones, and is replayed after them" {
-  older = `"seed":2,"moves":[{"send":["z"]}],"later_moves":[{"send":["x"]}]`
-  var progress = json.decode<Progress>(`{"attempts":[["sam",{OLDER}]]}`.replace("OLDER", older))
+  var progress = json.decode<Progress>(save_of(without_follow_ups: "z", without_wear: "x"))
   expect progress.record_move(:sam, progress.attempt_with(:sam), :send([:c]))
-  expect json.encode(progress).contains(older + `,"current_moves":[{"send":["c"]}]`)
+  expect json.encode(progress)
+    == save_of(without_follow_ups: "z", without_wear: "x", with_wear: "c")
   expect sentence(progress.resume(:sam).sent.map(reading => reading.typed)) == "z x c"
+}
+
+test "whatever a save leaves out is as in a new game" {
+  progress = json.decode<Progress>(`{"attempts":[["sam",{}]]}`)
+  expect json.encode(progress) == save_of(without_wear: "", with_wear: "")
 }
 
 // A save holds only a seed and moves. If an edit to the words, the costs or the search fails this
@@ -105,23 +111,25 @@ test "the words, tones and histories that saves depend on haven't changed" {
   expect codec.hex(sha256.sha256((words + histories).join("\n"))[..8]) == "c240b1537936f749"
 }
 
-// A save in the format from before follow-ups, with `count` typos for `contact` and some help along
-// the way. No first try kills any of these keys.
-fn early_save(contact: Contact, count: Size) -> Text {
+// No first try's draw kills any of these keys.
+fn draw_typo(edit luck: random.Rng) -> Text {
+  typos = ["z", "x", "c", "j", "xz", "cq", "qxj"]
+  typos[luck.below(typos.size)]
+}
+
+// `count` typos, with some help along the way.
+fn typos_and_help(contact: Contact, count: Size) -> Text {
   var luck = random.new(Int(contact) * 100 + count), moves = List<Text>()
-  typos = [`["z"]`, `["x"]`, `["c"]`, `["j"]`, `["x","z"]`, `["c","q"]`, `["q","x","j"]`]
   for _ in 0..count {
-    moves.push(`{"send":KEYS}`.replace("KEYS", typos[luck.below(typos.size)]))
+    moves.push(draw_typo(edit luck))
     match luck.below(5) {
-      0 => moves.push(`"hint"`)
-      1 => moves.push(`{"peek":KEYS}`.replace("KEYS", typos[luck.below(typos.size)]))
+      0 => moves.push("!")
+      1 => moves.push("{draw_typo(edit luck)}?")
       else => {}
     }
   }
 
-  `{"attempts":[["WHO",{"seed":2,"moves":[MOVES]}]]}`
-    .replace("WHO", contact.name)
-    .replace("MOVES", moves.join(","))
+  moves.join(" ")
 }
 
 // These digests were made by the last version that had no follow-ups.
@@ -137,7 +145,8 @@ test "a save from before follow-ups reads and stands as it did then, wherever it
   )
   var seen = List<Text>()
   for count in [2, 5, 9, 10, 15] {
-    chat = json.decode<Progress>(early_save(contact, count)).resume(contact)
+    save = save_of(contact: contact.name, without_follow_ups: typos_and_help(contact, count))
+    chat = json.decode<Progress>(save).resume(contact)
     expect chat.sent.size == count
     seen += [
       transcript.as_text(contact, chat),
@@ -150,21 +159,16 @@ test "a save from before follow-ups reads and stands as it did then, wherever it
   expect codec.hex(sha256.sha256(seen.join("\n"))[..8]) == digest
 }
 
-// A save in the format from before keys wore out. It has `early` moves from before follow-ups, and
-// then `later` ones, most of which are typos. No first try's draw kills any of these keys.
-fn later_save(contact: Contact, early: Size, later: Size) -> Text {
-  var luck = random.new(Int(contact) * 100 + later)
-  typos = [`["z"]`, `["x"]`, `["c"]`, `["j"]`, `["x","z"]`, `["c","q"]`, `["q","x","j"]`]
-  moves = List.filled_by(later, _ => match luck.below(12) {
-    0 => Text(`"leave"`)
-    1 => Text(`"hint"`)
-    else => `{"send":KEYS}`.replace("KEYS", typos[luck.below(typos.size)])
+// `count` moves, most of which are typos.
+fn mostly_typos(contact: Contact, count: Size) -> Text {
+  var luck = random.new(Int(contact) * 100 + count)
+  moves = List.filled_by(count, _ => match luck.below(12) {
+    0 => Text("-")
+    1 => Text("!")
+    else => draw_typo(edit luck)
   })
 
-  `{"attempts":[["WHO",{"seed":2,"moves":[EARLY],"later_moves":[LATER]}]]}`
-    .replace("WHO", contact.name)
-    .replace("EARLY", List.filled(early, `{"send":["z"]}`).join(","))
-    .replace("LATER", moves.join(","))
+  moves.join(" ")
 }
 
 // These digests were made by the last version in which no key wore out.
@@ -179,8 +183,13 @@ test "a save from before keys wore out reads and stands as it did then, wherever
     (Contact.alex, "5e0ca080788a5e2c"),
   )
   var seen = List<Text>()
-  for (early, later) in [(0, 14), (7, 16), (0, 70)] {
-    chat = json.decode<Progress>(later_save(contact, early, later)).resume(contact)
+  for (oldest, count) in [(0, 14), (7, 16), (0, 70)] {
+    save = save_of(
+      contact: contact.name,
+      without_follow_ups: "z ".repeat(oldest),
+      without_wear: mostly_typos(contact, count),
+    )
+    chat = json.decode<Progress>(save).resume(contact)
     expect chat.follow_ups.any(past => past.stars == 3 and not past.reading.is_right())
     seen += [
       transcript.as_text(contact, chat),

@@ -4,6 +4,7 @@ import ./keys { sentence, written }
 import ./playing { bad_start, clumsy, flawless, flawless_to_mom, good_rest, hopeless, key_in }
 import ./progress { Progress }
 import ./replies
+import ./saves { save_of, write_save }
 import ./stories { Contact, story_of }
 
 with test_tabs
@@ -106,12 +107,7 @@ test "the longest conversation is charted in rows, with every word in order and 
   set_time_limit(120s)
   tab = open_tab("/")
   tab.resize(375, 667)
-  moves = List.filled(60, `{"send":["c","l","o","w","n"]}`).join(",")
-  tab.store(
-    :local,
-    "apologies",
-    `{"attempts":[["sam",{"later_moves":[MOVES]}]]}`.replace("MOVES", moves),
-  )
+  write_save(tab, save_of(without_wear: "clown ".repeat(60)))
   expect tab.texts(css(".degrees")) == ["1260°"]
   expect tab.texts(css(".summary"))[0]
     .starts_with("0 of 15 words arrived as meant. You put 0 right.")
