@@ -1,6 +1,6 @@
 import test_tabs { css, open_tab }
 
-import ./playing { bad_start, key_in }
+import ./playing { bad_start, first_fourteen, key_in }
 
 with test_tabs
 
@@ -33,7 +33,7 @@ test "lookalikes are named for a word that has to be misspelled" {
   expect tab.texts(css(".lookalikes")) == ["Watch out for by, my, up, us, do"]
   key_in(tab, "o atw ")
   expect tab.texts(css(".lookalikes")) == ["All of its keys still work."]
-  key_in(tab, "your cakw that waz rhdw of mw o wkll nakw yoj ")
+  key_in(tab, first_fourteen.replace("xorry o atw ", ""))
   expect tab.texts(css(".lookalikes")) == ["Any of the closest typos will do."]
 }
 

@@ -1,5 +1,5 @@
 import ./keys { Key, sentence, spell, spell_words, written }
-import ./playing { bad_start, play_out, the_goat, with_sam }
+import ./playing { bad_start, first_ten, play_out, the_goat, with_sam, working_keys }
 import ./stories { Contact, Exchange, story_of }
 
 // Sends the winning misspelling that the keyboard holds for the next word.
@@ -157,7 +157,7 @@ test "whatever you've sent, the word on offer can be put right, and the same key
       expect mended.follow_ups.last()?.reading.sent() == meant
     }
 
-    working = Key.all.filter(letter => not conversation.keyboard.dead.has(letter))
+    working = working_keys(conversation)
     match luck.below(6) {
       0 => send_rescue(edit conversation)
       1 => conversation.play(:leave)
@@ -217,11 +217,11 @@ test "in the last message, a key wears out only if another word is still on offe
     ("o wkll nakw clown clown - clown clown clown", ": esi u b"),
     ("clown wkll nakw yoj clown clown clown clown", "n: esi u b"),
   )
-  expect losses(with_sam("xorry o atw your cakw that waz rhdw of mw {typing}")) == expected
+  expect losses(with_sam("{first_ten}{typing}")) == expected
 }
 
-// The ticket's rule, the slow way: of the keys that a crack could take, the one that was
-// pressed most, and among equals the one that was pressed last.
+// A slow model of which key wears out (README.md, "Worn-out keys"): of the keys that a crack could
+// take, the one that was pressed most, and among equals the one that was pressed last.
 fn key_to_wear(keyboard: Keyboard, pressed: [Key]) -> Key? {
   var best: Key? = none, most = 0
   for used in pressed {
@@ -247,7 +247,7 @@ test "however you hammer the keys, just the right ones wear out, and you're neve
     expect mended.history[0] == meant
 
     // So few keys make for many ties.
-    var working = Key.all.filter(letter => not before.keyboard.dead.has(letter))
+    var working = working_keys(before)
     luck.shuffle(edit working)
     typed = List.filled_by(luck.between(1, 4), _ => working[luck.below(3)])
     conversation.play(:send(typed))

@@ -1,7 +1,7 @@
 import test_tabs { BrowserTab, css, open_tab, wait }
 
 import ./dictionary
-import ./playing { bad_start, clumsy, good_rest, key_in, the_goat }
+import ./playing { bad_start, clumsy, first_five, good_rest, key_in, the_goat }
 import ./saves { open_save, read_save, save_of, write_save }
 
 with test_tabs
@@ -56,7 +56,7 @@ test "a tab follows another's new try, even if that begins with the same dead ke
 
   // Like the first try, this one loses E, S and I. But then it loses W, and not U.
   write_save(tab, save_of(seed: 180))
-  key_in(tab, "xorry o atw your cakw ")
+  key_in(tab, first_five)
   expect tab.texts(css(".key.dead")) == ["w", "e", "i", "s"]
   tab.reload()
   expect tab.texts(css(".key.dead")) == ["w", "e", "i", "s"]

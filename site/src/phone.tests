@@ -1,6 +1,6 @@
 import test_tabs { css, open_tab, role, wait }
 
-import ./playing { bad_start, key_in, the_goat }
+import ./playing { bad_start, first_five, first_fourteen, key_in, the_goat }
 
 with test_tabs
 
@@ -93,7 +93,7 @@ test "a peek or a hint doesn't outlast its word" {
 
 test "in a later message, the hint is for the highlighted word" {
   tab = open_tab("/")
-  key_in(tab, "xorry o atw your cakw that ")
+  key_in(tab, "{first_five}that ")
   expect tab.texts(css(".script")) == ["that was rude of me"]
   expect tab.texts(css(".script .done")) == ["that"]
   expect tab.texts(css(".script .current")) == ["was"]
@@ -270,7 +270,7 @@ test "no key wears out if the third try is right, or the word is left" {
 
 test "no key wears out on the try that ends the conversation" {
   tab = open_tab("/")
-  key_in(tab, "xorry o atw your cakw that waz rhdw of mw o wkll nakw yoj {"clown ".repeat(4)}")
+  key_in(tab, "{first_fourteen}{"clown ".repeat(4)}")
   wait(60s)
   expect tab.texts(css(".degrees, .outro h3")) == ["84°", "Worse than saying nothing"]
   expect tab.texts(css(".aside"))[2..] == ["Your U key died.", "Your B key died."]

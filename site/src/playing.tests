@@ -2,17 +2,22 @@
 import test_tabs { BrowserTab, css, open_blank_tab, wait }
 
 import ./conversation { Conversation }
-import ./keys { spell }
+import ./keys { Key, spell }
 import ./stories { story_of }
 
-// Two whole apologies to Sam. The clumsy one sends "worry" and "goat", and leaves them.
-pub const flawless = "xorry o atw your cakw that waz rhdw of mw o wkll nakw yoj anothwr "
-pub const clumsy = "{bad_start}- - {good_rest}"
+// Winning typos for Sam's first try. Each of these ends with a space.
+pub const first_five = "xorry o atw your cakw "
+pub const first_ten = "{first_five}that waz rhdw of mw "
+pub const first_fourteen = "{first_ten}o wkll nakw yoj "
+pub const flawless = "{first_fourteen}anothwr "
+pub const good_rest = flawless.replace(first_five, "")
 
-pub const bad_start = "aorry o atw your goat "
+// Two ways for the first message to go wrong. Both send "goat", and the bad start "worry" too.
 pub const the_goat = "xorry o atw your goat "
-pub const good_rest = "that waz rhdw of mw o wkll nakw yoj anothwr "
-pub const first_fourteen = "xorry o atw your cakw that waz rhdw of mw o wkll nakw yoj "
+pub const bad_start = "aorry o atw your goat "
+
+// A whole apology that leaves those two wrong words.
+pub const clumsy = "{bad_start}- - {good_rest}"
 
 pub const flawless_to_mom = "sprry u musswd ypur paryy ypu arw ygw bdsy mprywr u ppvw ypu sp mucy "
 
@@ -43,6 +48,11 @@ pub fn with_sam(typing: Str) -> Conversation {
   var conversation = Conversation(story_of(:sam), 2)
   play_out(edit conversation, typing)
   conversation
+}
+
+// The keys that aren't dead, in the order of `among`.
+pub fn working_keys(conversation: Conversation, among: [Key] = Key.all) -> List<Key> {
+  among.filter(letter => not conversation.keyboard.dead.has(letter))
 }
 
 // Three messages of nothing but `typo`, with each of the wrong words left.

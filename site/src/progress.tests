@@ -4,6 +4,7 @@ import sha256
 
 import ./dictionary
 import ./keys { sentence, spell_words, written }
+import ./playing { working_keys }
 import ./saves { save_of }
 import ./transcript
 
@@ -35,7 +36,7 @@ test "a conversation in which many keys wore out reads back as it was played" {
   contact = each(Contact.all)
   var progress = Progress(), played = progress.resume(contact), luck = random.new(Int(contact))
   while played.next_word() is not none {
-    working = keys.Key.all.filter(letter => not played.keyboard.dead.has(letter))
+    working = working_keys(played)
     move = Move.send(List.filled_by(3, _ => working[luck.below(working.size)]))
     played.play(move)
     expect progress.record_move(contact, progress.attempt_with(contact), move)

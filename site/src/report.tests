@@ -1,7 +1,7 @@
 import test_tabs { css, open_tab, wait }
 
 import ./keys { sentence, written }
-import ./playing { bad_start, clumsy, flawless, flawless_to_mom, good_rest, hopeless, key_in }
+import ./playing { bad_start, clumsy, first_ten, flawless, flawless_to_mom, good_rest, hopeless, key_in }
 import ./progress { Progress }
 import ./replies
 import ./saves { save_of, write_save }
@@ -223,7 +223,7 @@ test "there's no farewell, report or heart while the last word is on offer, even
 
 test "leaving the last word on offer ends the apology, and records how" {
   tab = open_tab("/")
-  key_in(tab, "xorry o atw your cakw that waz rhdw of mw {"clown ".repeat(5)}")
+  key_in(tab, "{first_ten}{"clown ".repeat(5)}")
   expect tab.texts(css(".degrees")) == ["120°"] and tab.is_visible("Sam Roommate")
   key_in(tab, "o - - - - ")
   expect tab.texts(css(".degrees, .outro h3")) == ["100°", "Blocked"]

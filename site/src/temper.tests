@@ -1,5 +1,5 @@
 import ./keys { spell, spell_words }
-import ./playing { bad_start, good_rest, play_out, with_sam }
+import ./playing { bad_start, first_fourteen, first_ten, good_rest, play_out, with_sam }
 import ./stories { Exchange, Story }
 
 // An apology of fifteen sorries, which begins with these words in their place, and leaves them.
@@ -52,9 +52,7 @@ test "a right follow-up takes back the first wrong word's heat, and a wrong one 
 }
 
 test "the ending waits until nothing is on offer, and only the final temper blocks you" {
-  two_messages = "xorry o atw your cakw that waz rhdw of mw"
-  (one_clown, five_clowns) =
-    ("{two_messages} o wkll nakw yoj clown", "{two_messages} {"clown ".repeat(5)}")
+  (one_clown, five_clowns) = ("{first_fourteen}clown", "{first_ten}{"clown ".repeat(5)}")
   cases: List<(Text, Int, Ending?)> = [
     ("{bad_start} xorry cakw {good_rest}", 8, :thawing),
     ("{bad_start} aorry aorry aorry - that waz rhdw pf mw j wkll nakw ypj anpthwr", 54, :sore),

@@ -1,4 +1,4 @@
-import ./playing { bad_start, flawless, hopeless, the_goat, with_sam }
+import ./playing { bad_start, first_five, flawless, hopeless, the_goat, with_sam, working_keys }
 import ./stories { story_of }
 
 fn text_after(typing: Str) -> Text { as_text(:sam, with_sam(typing)) }
@@ -12,7 +12,7 @@ test "a message isn't shown until it's complete" {
 }
 
 test "they thank you for a right message, and pick on the worst word of a wrong one" {
-  expect text_after("xorry o atw your cakw that wax goat of my - - -").lines()[3..] == [
+  expect text_after("{first_five}that wax goat of my - - -").lines()[3..] == [
     "Me: sorry i ate your cake",
     "Sam: Okay. Thank you for admitting it.",
     "Sam: It had my NAME on it.",
@@ -131,8 +131,7 @@ test "a move only adds to the thread, and nobody gives the same answer twice run
   // sent. With wear, it moves on to another key whenever one goes.
   can_wear = each(false, true)
   while conversation.next_word() is not none {
-    working = keys.spell("zxcvbnmlkjhgfdsaqwertyuiop")
-      .filter(letter => not conversation.keyboard.dead.has(letter))
+    working = working_keys(conversation, among: keys.spell("zxcvbnmlkjhgfdsaqwertyuiop"))
     conversation.play(:send([working[0]]), can_wear: can_wear)
     if conversation.tries_used() == 0 {
       longer = bubbles(contact, conversation)
