@@ -14,16 +14,6 @@ test "each keystroke is priced against the word that's meant" {
   expect tab.texts(css(".total")) == ["= 7"]
 }
 
-test "the working keys round the next letter show their distances, if it's dead" {
-  tab = open_tab("/")
-  expect tab.texts(css(".key")).filter(label => label.size == 3)
-    == ["q 2", "w 1", "r 2", "a 1", "d 1", "f 2", "z 1", "x 1", "c 2"]
-  expect tab.texts(css(".key.target")) == ["s"]
-  key_in(tab, "x")
-  expect tab.texts(css(".key.target")) == ["o"]
-  expect tab.count(css(".key small")) == 0
-}
-
 test "lookalikes are named for a word that has to be misspelled" {
   tab = open_tab("/")
   expect tab.texts(css(".lookalikes"))[0].starts_with("Watch out for worry, ")

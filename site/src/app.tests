@@ -1,7 +1,6 @@
 import random
 import test_tabs { BrowserTab, css, open_tab, role, wait }
 
-import ./keys { Key, distance }
 import ./playing { clumsy, first_fourteen, key_in, open_touch_screen, the_goat }
 
 with test_tabs
@@ -102,24 +101,6 @@ test "How to play opens at its heading on any screen, however it's opened and cl
     tab.press(["escape", "space", "enter"][luck.below(3)])
     expect tab.count(role(:dialog)) == 0
     wait(1s)
-  }
-}
-
-test "the keys that touch on the screen are just those that cost 1" {
-  set_time_limit(120s)
-  boxes = open_tab("/").bounding_boxes(css(".key:not(.tool, .space)"))
-  centers = boxes.map(box => (box.x + box.width / 2.0, box.y + box.height / 2.0))
-  (q, w, a) = (centers[Int(Key.q)], centers[Int(Key.w)], centers[Int(Key.a)])
-  (across, down) = (w.0 - q.0, a.1 - q.1)
-  expect across > 0.0 and down > 0.0
-  for from in Key.all {
-    (x, y) = centers[Int(from)]
-    touching = Key.all.filter(to => {
-      (other_x, other_y) = centers[Int(to)]
-      to != from and (other_x - x).abs() < 1.25 * across and (other_y - y).abs() < 1.25 * down
-    })
-
-    expect touching == Key.all.filter(to => distance(from, to) == 1)
   }
 }
 

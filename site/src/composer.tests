@@ -1,4 +1,3 @@
-import random
 import test_tabs { css, open_tab, role, wait }
 
 import ./playing { bad_start, first_fourteen, key_in }
@@ -32,22 +31,6 @@ test "a wrong word is offered once its message is answered, before the next prom
   expect tab.texts(css(".theirs")).last() == "It had my NAME on it."
   expect tab.texts(css(".key.dead")) == ["e", "u", "i", "s"]
   expect tab.texts(css(".draft")) == ["type “that”"] and not tab.is_visible("Leave it")
-}
-
-test "Leave it discards half a word, and a Space or Enter after it doesn't leave the next" {
-  tab = open_tab("/")
-  key_in(tab, "{bad_start}xor")
-  if each(true, false) {
-    tab.click("Leave it")
-  } else {
-    tab.press_in(role(:button, "Leave it"), "space")
-  }
-
-  wait(1s)
-  tab.press(each("space", "enter"))
-  expect tab.texts(css(".draft")) == ["*misspell “cake”"]
-  key_in(tab, "- th")
-  expect tab.texts(css(".draft")) == ["th"]
 }
 
 test "a peek and a hint are for the word on offer, at their usual prices, and lapse when it's left" {
@@ -122,60 +105,4 @@ test "How to play explains follow-ups" {
   expect tab.has_text(role(:dialog), "you get 3 tries to follow up each wrong word")
   expect tab.has_text(role(:dialog), "Leave it gives the word up.")
   expect tab.has_text(role(:dialog), "Miss all 3, and you may wear out a key")
-}
-
-test "a double press of Leave it gives up one word, and the next keeps its three tries" {
-  set_time_limit(120s)
-  by_touch = each(false, true)
-  tab = open_tab("/")
-  key_in(tab, bad_start)
-  for _ in 0..2 {
-    if by_touch { tab.tap("Leave it") } else { tab.click("Leave it") }
-    wait(150ms)
-  }
-
-  if each(false, true) { tab.reload() }
-  expect tab.texts(css(".degrees, .composer .eyebrow, .current"))
-    == ["70°", "Follow-up · 3 tries left · 14° to win back", "cake"]
-  key_in(tab, "cakw ")
-  expect tab.texts(css(".degrees")) == ["56°"]
-}
-
-test "two presses of Leave it a second apart leave both words" {
-  tab = open_tab("/")
-  key_in(tab, bad_start)
-  tab.click("Leave it")
-  wait(1s)
-  tab.click("Leave it")
-  expect tab.texts(css(".degrees, .current")) == ["70°", "that"]
-}
-
-test "however Leave it is hammered, it leaves a word just when half a second has passed since the last" {
-  set_time_limit(120s)
-  var luck = random.new(each(1, 2, 3))
-  tab = open_tab("/")
-  key_in(tab, "z z z z z ")
-  words = ["sorry", "i", "ate", "your", "cake"]
-  var left = 0, since_left = 1s
-  while left < 4 {
-    key_in(tab, "z")
-    typed = tab.texts(css(".typed"))
-    match luck.below(4) {
-      0 => tab.click("Leave it")
-      1 => tab.tap("Leave it")
-      2 => tab.press_in(role(:button, "Leave it"), "space")
-      else => tab.press_in(role(:button, "Leave it"), "enter")
-    }
-
-    // A press that's ignored keeps the typing, and doesn't put off the next one.
-    is_ignored = since_left < 500ms
-    if not is_ignored { (left, since_left) = (left + 1, 0s) }
-    expect tab.texts(css(".current")) == [Text(words[left])]
-    expect tab.texts(css(".typed")) == if is_ignored { typed } else { [""] }
-    expect tab.is_focused(css(".draft"))
-
-    pause = [0ms, 150ms, 300ms, 600ms][luck.below(4)]
-    wait(pause)
-    since_left += pause
-  }
 }

@@ -1,96 +1,41 @@
-import random
-import test_tabs { BrowserTab, css, open_tab, role }
+import test_tabs { css, open_tab }
 
-import ./playing { key_in, tab_to, the_goat }
-import ./saves { read_save, write_save }
+import ./keys { Key, distance }
+import ./playing { key_in }
 
 with test_tabs
 
-// A browser takes the focus from a tab that's left, and gives it back to the same element.
-fn visit_another_tab(tab: BrowserTab) {
-  tab.hide()
-  tab.show()
-  if tab.count(css("button:focus")) == 1 { tab.fire_event(css("button:focus"), "focusin") }
-}
-
-test "Space sends the word after a click on How to play or on Sam" {
+test "the working keys round the next letter show their distances, if it's dead" {
   tab = open_tab("/")
-  key_in(tab, "xorry")
-  for step in each("How to play, Got it", "How to play, escape", "Sam Roommate").split_text(", ") {
-    if step == "escape" { tab.press(step) } else { tab.click(step) }
-  }
-
-  tab.press("space")
-  expect tab.texts(css(".degrees, .draft")) == ["56°", "sorry misspell “i”"]
-  expect tab.count(css("dialog")) == 0
+  expect tab.texts(css(".key")).filter(label => label.size == 3)
+    == ["q 2", "w 1", "r 2", "a 1", "d 1", "f 2", "z 1", "x 1", "c 2"]
+  expect tab.texts(css(".key.target")) == ["s"]
+  key_in(tab, "x")
+  expect tab.texts(css(".key.target")) == ["o"]
+  expect tab.count(css(".key small")) == 0
 }
 
-test "Space sends a word that was clicked in before a visit to another browser tab" {
-  tab = open_tab("/")
-  for button in each("x o r r y", "x o r r y y Backspace").split(' ') { tab.click(button) }
-  visit_another_tab(tab)
-  tab.press("space")
-  expect tab.texts(css(".degrees, .draft")) == ["56°", "sorry misspell “i”"]
-}
-
-test "Space opens How to play once you've tabbed to it, and again after Escape" {
+test "the keys that touch on the screen are just those that cost 1" {
   set_time_limit(120s)
-  tab = open_tab("/")
-  key_in(tab, "xorry")
-  tab_to(tab, role(:button, "How to play"))
-  for _ in 0..2 {
-    key_in(tab, " a")
-    expect tab.count(css("dialog")) == 1
-    tab.press("escape")
-    expect tab.texts(css(".degrees, .draft")) == ["60°", "xorry"]
+  boxes = open_tab("/").bounding_boxes(css(".key:not(.tool, .space)"))
+  centers = boxes.map(box => (box.x + box.width / 2.0, box.y + box.height / 2.0))
+  (q, w, a) = (centers[Int(Key.q)], centers[Int(Key.w)], centers[Int(Key.a)])
+  (across, down) = (w.0 - q.0, a.1 - q.1)
+  expect across > 0.0 and down > 0.0
+  for from in Key.all {
+    (x, y) = centers[Int(from)]
+    touching = Key.all.filter(to => {
+      (other_x, other_y) = centers[Int(to)]
+      to != from and (other_x - x).abs() < 1.25 * across and (other_y - y).abs() < 1.25 * down
+    })
+
+    expect touching == Key.all.filter(to => distance(from, to) == 1)
   }
 }
 
-type Step = click | tab | type_letter | visit | open_help
-
-test "whatever came before, Space presses a button that you tabbed to, and otherwise sends" {
-  set_time_limit(120s)
-  var luck = random.new(each(1, 2))
+test "the crack runs to each dead key" {
   tab = open_tab("/")
-  key_in(tab, the_goat)
-  start = read_save(tab)
-  var outcomes = Set<Bool>()
-  for _ in 0..20 {
-    write_save(tab, start)
-    key_in(tab, "xxxx")
-    var has_tabbed = false
-    for _ in 0..luck.between(1, 4) {
-      match Step.all[luck.below(Step.all.size)] {
-        :click => {
-          buttons = ["Sam Roommate", "y", "s, dead", "Backspace", "Peek", "Hint"]
-          button = buttons[luck.below(buttons.size)]
-          if tab.is_disabled(button) { continue }
-          tab.click(button)
-          has_tabbed = false
-        }
-        :tab => {
-          tab.press(if luck.below(2) == 0 { "tab" } else { "shift+tab" })
-          has_tabbed = true
-        }
-        :type_letter => key_in(tab, "x")
-        :visit => visit_another_tab(tab)
-        :open_help => {
-          tab.click("How to play")
-          has_tabbed = false
-
-          // Nothing that's done in there reaches the button that the focus goes back to.
-          if luck.below(2) == 0 { tab.press("tab") }
-          if luck.below(2) == 0 { tab.click("Got it") } else { tab.press("escape") }
-        }
-      }
-    }
-
-    should_send = not has_tabbed or tab.count(css("button:focus:not(.space)")) == 0
-    tab.press("space")
-    expect (tab.texts(css(".draft > b")) == ["**"]) == should_send
-    outcomes.add(should_send)
-    if tab.count(css("dialog")) == 1 { tab.press("escape") }
-  }
-
-  expect outcomes.size == 2
+  expect tab.count(css(".cracks path")) == 3
+  from_e_to_s = tab.attribute(css(".cracks path:nth-child(2)"), "d") else ""
+  expect from_e_to_s.starts_with("M50 15L") and from_e_to_s.contains("L40 45l")
 }

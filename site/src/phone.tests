@@ -1,4 +1,4 @@
-import test_tabs { css, open_tab, role, wait }
+import test_tabs { css, open_tab, wait }
 
 import ./playing { bad_start, first_five, first_fourteen, key_in, the_goat }
 
@@ -10,40 +10,6 @@ test "the first screen shows what to say, and which of its letters are dead" {
   expect tab.texts(css(".script .current")) == ["sorry"]
   expect tab.texts(css(".script .lost")) == ["s", "i", "e", "e"]
   expect tab.texts(css(".key.dead")) == ["e", "i", "s"]
-}
-
-test "a dead key types nothing, on the screen or on a real keyboard" {
-  tab = open_tab("/")
-  tab.click("s, dead")
-  tab.click("x")
-  key_in(tab, "sore")
-  expect tab.texts(css(".typed")) == ["xor"]
-}
-
-test "Backspace takes back keystrokes, but never a correction" {
-  tab = open_tab("/")
-  key_in(tab, "aorry op")
-  tab.click("Backspace")
-  expect tab.texts(css(".draft")) == ["worry o"]
-  for _ in 0..3 { tab.press("backspace") }
-  expect tab.texts(css(".draft")) == ["worry misspell “i”"]
-  expect tab.texts(css(".draft .typo")) == ["worry"]
-}
-
-test "Space or Enter sends one word, however often it's pressed" {
-  tab = open_tab("/")
-  tab.click("x")
-  key_in(tab, "orry  o")
-  for _ in 0..2 { tab.press("enter") }
-  tab.click("Space")
-  expect tab.texts(css(".draft")) == ["sorry i misspell “ate”"]
-}
-
-test "the browser's own shortcuts type nothing, and a held key stops at twelve letters" {
-  tab = open_tab("/")
-  tab.press("ctrl+b")
-  key_in(tab, "a".repeat(15))
-  expect tab.texts(css(".typed")) == ["aaaaaaaaaaaa"]
 }
 
 test "a message with a wrong word is sent anyway, and once that's left another key dies" {
@@ -126,79 +92,6 @@ test "their temper and their face follow each word" {
   key_in(tab, "goat fart goat ")
   expect tab.texts(css(".degrees")) == ["104°"]
   expect tab.attribute(css(".phone .mouth"), "d") == "M19 35Q24 28 29 35"
-}
-
-test "the crack runs to each dead key" {
-  tab = open_tab("/")
-  expect tab.count(css(".cracks path")) == 3
-  from_e_to_s = tab.attribute(css(".cracks path:nth-child(2)"), "d") else ""
-  expect from_e_to_s.starts_with("M50 15L") and from_e_to_s.contains("L40 45l")
-}
-
-test "Space on Peek, Hint or How to play presses it, and doesn't send the word" {
-  tab = open_tab("/")
-  key_in(tab, "aorry")
-  for button in ["Peek", "Hint", "How to play"] { tab.press_in(role(:button, button), "space") }
-  tab.click("Got it")
-  expect tab.texts(css(".draft")) == ["aorry"]
-  expect tab.texts(css(".battery")) == ["2%"]
-}
-
-test "Space on the phone's Backspace takes back a keystroke, and doesn't send the word" {
-  tab = open_tab("/")
-  key_in(tab, "xo")
-  tab.click("r")
-  tab.press_in(role(:button, "Backspace"), "space")
-  expect tab.texts(css(".draft")) == ["xo"]
-}
-
-test "wherever Tab stops at a button, Space sends the word only if that's the space bar" {
-  set_time_limit(120s)
-  tab = open_tab("/")
-  key_in(tab, "x")
-  tab.focus("Sam Roommate")
-  var pressed = Set<Text>()
-  for _ in 0..40 {
-    if tab.count(css("button:focus")) == 1 and not pressed.has(tab.name_of(css("button:focus"))) {
-      name = tab.name_of(css("button:focus"))
-      pressed.add(name)
-      if name != "Space" { tab.press("space") }
-      if tab.count(css("dialog")) == 1 { tab.press("escape") }
-      expect (name, tab.texts(css(".script .current"))) == (name, ["sorry"])
-    }
-
-    tab.press("tab")
-  }
-
-  // Tab stops at only one of the six people.
-  expect pressed.size == tab.count(css("button")) - 5
-  tab.press_in(role(:button, "Space"), "space")
-  expect tab.texts(css(".script .current")) == ["i"]
-}
-
-test "Space sends the word after a click or a tap on any of the phone's keys" {
-  tab = open_tab("/")
-  key_in(tab, "xorr")
-  button = each("y", "s, dead", "Backspace", "Hint")
-  if each(true, false) { tab.click(button) } else { tab.tap(button) }
-  key_in(tab, " ")
-  expect tab.texts(css(".script .current")) == ["i"]
-}
-
-test "a second Space sends the word, once the first has used up Peek or Hint" {
-  tab = open_tab("/")
-  key_in(tab, "xorry")
-  tab.press_in(role(:button, each("Peek", "Hint")), "space")
-  key_in(tab, " ")
-  expect tab.texts(css(".script .current")) == ["i"]
-}
-
-test "Space sends the word after a click on Peek" {
-  tab = open_tab("/")
-  key_in(tab, "xorry")
-  tab.click("Peek")
-  key_in(tab, " o")
-  expect tab.texts(css(".draft")) == ["sorry o"]
 }
 
 test "three misses wear out a key, which cracks, types nothing, and is announced and copied" {

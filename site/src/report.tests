@@ -1,7 +1,9 @@
 import test_tabs { css, open_tab, wait }
 
 import ./keys { sentence, written }
-import ./playing { bad_start, clumsy, first_ten, flawless, flawless_to_mom, good_rest, hopeless, key_in }
+import ./playing {
+  bad_start, clumsy, first_ten, flawless, flawless_to_mom, good_rest, hopeless, key_in,
+}
 import ./progress { Progress }
 import ./replies
 import ./saves { save_of, write_save }
