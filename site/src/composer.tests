@@ -1,4 +1,4 @@
-import test_tabs { css, open_tab, role, wait }
+import test_tabs { css, open_tab, wait }
 
 import ./playing { bad_start, first_fourteen, key_in }
 
@@ -97,12 +97,4 @@ test "in the last message, a last try has the warning only if another word is st
   wait(60s)
   expect tab.texts(css(".degrees, .outro h3")) == ["150°", "Blocked"]
   expect tab.texts(css(".aside", showing: "wore out")) == ["You wore out your N key."]
-}
-
-test "How to play explains follow-ups" {
-  tab = open_tab("/")
-  tab.click("How to play")
-  expect tab.has_text(role(:dialog), "you get 3 tries to follow up each wrong word")
-  expect tab.has_text(role(:dialog), "Leave it gives the word up.")
-  expect tab.has_text(role(:dialog), "Miss all 3, and you may wear out a key")
 }

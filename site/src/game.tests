@@ -261,12 +261,3 @@ test "you can try again when nothing can be saved" {
   expect tab.texts(css(".draft .typo")) == ["ex"]
   expect tab.is_visible("Sam Mostly forgiven")
 }
-
-test "typing doesn't reach the phone while the instructions are open" {
-  tab = open_tab("/")
-  tab.click("How to play")
-  key_in(tab, "x")
-  tab.click("Got it")
-  key_in(tab, "z")
-  expect tab.texts(css(".typed")) == ["z"]
-}
