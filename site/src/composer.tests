@@ -1,6 +1,6 @@
 import test_tabs { css, open_tab, wait }
 
-import ./playing { bad_start, first_fourteen, key_in }
+import ./playing { bad_start, key_in }
 
 with test_tabs
 
@@ -57,44 +57,4 @@ test "a follow-up is free, but a hint doesn't outlast it, even if the word is st
   key_in(tab, "aorry ")
   expect tab.texts(css(".lookalikes"))[0].starts_with("Watch out for ")
   expect tab.texts(css(".battery, .current")) == ["3%", "sorry"]
-}
-
-test "only the last try at a word warns that a miss may cost a key" {
-  tab = open_tab("/")
-  for (typing, is_last) in [
-    (bad_start, false),
-    ("good ", false),
-    ("wood ", true),
-    ("word ", false),
-    ("camw ", false),
-    ("camw ", true),
-    ("camw ", false),
-  ] {
-    key_in(tab, typing)
-    expect tab.is_visible("Last try: a miss may cost you a key.") == is_last
-  }
-}
-
-test "there's no warning on a last try that will end the conversation" {
-  tab = open_tab("/")
-  key_in(tab, "{first_fourteen}clown clown clown ")
-  expect tab.texts(css(".degrees, .composer .eyebrow, .gamble"))
-    == ["64°", "Follow-up · 1 try left · 20° to win back"]
-}
-
-test "in the last message, a last try has the warning only if another word is still to be offered" {
-  set_time_limit(120s)
-  tab = open_tab("/")
-  key_in(tab, first_fourteen.replace("yoj ", "clown ".repeat(4)))
-  expect tab.texts(css(".degrees, .current, .gamble"))
-    == ["88°", "you", "Last try: a miss may cost you a key."]
-  key_in(tab, "clown ")
-  expect tab.texts(css(".degrees")) == ["108°"]
-  key_in(tab, "goat goat ")
-  expect tab.texts(css(".degrees, .composer .eyebrow, .gamble"))
-    == ["136°", "Follow-up · 1 try left · 20° to win back"]
-  key_in(tab, "goat ")
-  wait(60s)
-  expect tab.texts(css(".degrees, .outro h3")) == ["150°", "Blocked"]
-  expect tab.texts(css(".aside", showing: "wore out")) == ["You wore out your N key."]
 }

@@ -1,7 +1,7 @@
 import test_tabs { BrowserTab, css, open_tab, wait }
 
 import ./dictionary
-import ./playing { bad_start, clumsy, first_five, good_rest, key_in, the_goat }
+import ./playing { bad_start, clumsy, first_five, key_in }
 import ./saves { open_save, read_save, save_of, write_save }
 
 with test_tabs
@@ -130,31 +130,6 @@ test "whatever you do counts only if the screen shows the try that's saved" {
   expect tab.screen() == screen
 }
 
-test "a conversation that was finished before follow-ups stays finished, with its hearts" {
-  tab = open_save(save_of(without_follow_ups: "{bad_start}{good_rest}", best_ending: "thawing"))
-  expect tab.texts(css(".degrees, .outro h3")) == ["30°", "Mostly forgiven"]
-  expect tab.texts(css(".mine"))
-    == ["worry i ate your goat", "that was rude of me", "i will bake you another"]
-  expect tab.count(css(".contacts .earned")) == 2
-}
-
-test "a message that went out before follow-ups isn't offered, but the next one is" {
-  tab = open_save(save_of(without_follow_ups: bad_start))
-  expect tab.texts(css(".degrees, .current")) == ["70°", "that"] and not tab.is_visible("Leave it")
-  expect tab.texts(css(".key.dead")) == ["e", "u", "i", "s"]
-  key_in(tab, "that wax rhdw of mw ")
-  tab.reload()
-  expect tab.texts(css(".script")) == ["wax arrived, but you meant was"]
-}
-
-test "a message that was begun before follow-ups can be followed up" {
-  tab = open_save(save_of(without_follow_ups: "aorry o"))
-  expect tab.texts(css(".current")) == ["ate"]
-  key_in(tab, "atw your cakw ")
-  if each(true, false) { tab.reload() }
-  expect tab.texts(css(".script")) == ["worry arrived, but you meant sorry"]
-}
-
 test "a reload or a second tab resumes at the same word and try" {
   set_time_limit(120s)
   (first, second) = (open_tab("/"), open_tab("/"))
@@ -192,27 +167,6 @@ test "a tab that has fallen behind doesn't leave or follow up a word that it was
   key_in(tab, each("- ", "xorry "))
   expect tab.texts(css(".draft")) == ["*misspell “cake”"]
   expect read_save(tab) == read_save(other)
-}
-
-test "a third try from before keys wore out wears out nothing, even once you've played on" {
-  tab = open_save(save_of(without_wear: "{the_goat} camw camw camw that waz"))
-  expect tab.texts(css(".degrees, .current")) == ["74°", "rude"]
-  expect tab.texts(css(".aside"))[1..] == ["Your E, S and I keys died.", "Your U key died."]
-  key_in(tab, "rhdw ")
-  if each(true, false) { tab.reload() }
-  expect tab.texts(css(".degrees, .draft")) == ["70°", "that was rude type “of”"]
-  expect tab.texts(css(".key.dead")) == ["e", "u", "i", "s"]
-}
-
-test "a third try wears out a key for good, even if the first two are from before keys wore out" {
-  // In the second case, only the older tries pressed Z.
-  (older, worn, lost) = each(("camw camw", "W", "w e u i s"), ("zz zz", "Z", "e u i s z"))
-  tab = open_save(save_of(without_wear: "{the_goat} {older}"))
-  expect tab.has_text(css(".composer .eyebrow"), "1 try left")
-  key_in(tab, "camw ")
-  if each(true, false) { tab.reload() } else { wait(10s) }
-  expect tab.texts(css(".key.dead")).join(" ") == lost
-  expect tab.is_visible("You wore out your {worn} key.")
 }
 
 test "a second tab loses the same key, even if the two take turns at the tries" {

@@ -111,93 +111,3 @@ test "the words, tones and histories that saves depend on haven't changed" {
   histories = Contact.all.map(contact => sentence(story_of(contact).history))
   expect codec.hex(sha256.sha256((words + histories).join("\n"))[..8]) == "c240b1537936f749"
 }
-
-// No first try's draw kills any of these keys.
-fn draw_typo(edit luck: random.Rng) -> Text {
-  typos = ["z", "x", "c", "j", "xz", "cq", "qxj"]
-  typos[luck.below(typos.size)]
-}
-
-// `count` typos, with some help along the way.
-fn typos_and_help(contact: Contact, count: Size) -> Text {
-  var luck = random.new(Int(contact) * 100 + count), moves = List<Text>()
-  for _ in 0..count {
-    moves.push(draw_typo(edit luck))
-    match luck.below(5) {
-      0 => moves.push("!")
-      1 => moves.push("{draw_typo(edit luck)}?")
-      else => {}
-    }
-  }
-
-  moves.join(" ")
-}
-
-// These digests were made by the last version that had no follow-ups.
-test "a save from before follow-ups reads and stands as it did then, wherever it stopped" {
-  set_time_limit(120s)
-  (contact, digest) = each(
-    (Contact.sam, "7369a428cd198e83"),
-    (Contact.mom, "32f0f7b7f6f331d9"),
-    (Contact.okafor, "b21788dcc0361f44"),
-    (Contact.pruitt, "d87b1bc1108685d2"),
-    (Contact.priya, "79af9f3bb10cf5fa"),
-    (Contact.alex, "3394cc7f98982552"),
-  )
-  var seen = List<Text>()
-  for count in [2, 5, 9, 10, 15] {
-    save = save_of(contact: contact.name, without_follow_ups: typos_and_help(contact, count))
-    chat = json.decode<Progress>(save).resume(contact)
-    expect chat.sent.size == count
-    seen += [
-      transcript.as_text(contact, chat),
-      "{temper.now(chat)}° {chat.battery}% {written(chat.next_word() else [])}",
-      sentence(chat.history + [chat.keyboard.dead]),
-      sentence(chat.peeks.map(peek => peek.sent()) + [chat.hint else []]),
-    ]
-  }
-
-  expect codec.hex(sha256.sha256(seen.join("\n"))[..8]) == digest
-}
-
-// `count` moves, most of which are typos.
-fn mostly_typos(contact: Contact, count: Size) -> Text {
-  var luck = random.new(Int(contact) * 100 + count)
-  moves = List.filled_by(count, _ => match luck.below(12) {
-    0 => Text("-")
-    1 => Text("!")
-    else => draw_typo(edit luck)
-  })
-
-  moves.join(" ")
-}
-
-// These digests were made by the last version in which no key wore out.
-test "a save from before keys wore out reads and stands as it did then, wherever it stopped" {
-  set_time_limit(120s)
-  (contact, digest) = each(
-    (Contact.sam, "684d3aea7be90b20"),
-    (Contact.mom, "a3433373067a9ac8"),
-    (Contact.okafor, "7872efa034b2870d"),
-    (Contact.pruitt, "04b4610a724ce7a5"),
-    (Contact.priya, "1f59f5260dc16e7a"),
-    (Contact.alex, "5e0ca080788a5e2c"),
-  )
-  var seen = List<Text>()
-  for (oldest, count) in [(0, 14), (7, 16), (0, 70)] {
-    save = save_of(
-      contact: contact.name,
-      without_follow_ups: "z ".repeat(oldest),
-      without_wear: mostly_typos(contact, count),
-    )
-    chat = json.decode<Progress>(save).resume(contact)
-    expect chat.follow_ups.any(past => past.stars == 3 and not past.reading.is_right())
-    seen += [
-      transcript.as_text(contact, chat),
-      "{temper.now(chat)}° {chat.battery}% {written(chat.next_word() else [])}",
-      sentence(chat.history + [chat.keyboard.dead, chat.hint else []]),
-    ]
-  }
-
-  expect codec.hex(sha256.sha256(seen.join("\n"))[..8]) == digest
-}

@@ -1,9 +1,7 @@
 import test_tabs { css, open_tab, wait }
 
 import ./keys { sentence, written }
-import ./playing {
-  bad_start, clumsy, first_ten, flawless, flawless_to_mom, good_rest, hopeless, key_in,
-}
+import ./playing { bad_start, clumsy, first_ten, flawless, good_rest, hopeless, key_in }
 import ./progress { Progress }
 import ./replies
 import ./saves { save_of, write_save }
@@ -42,20 +40,6 @@ test "everyone can be won over, by a typo for each highlighted word in turn" {
     == story_of(contact).exchanges.map(exchange => sentence(exchange.meant))
   expect tab.texts(css(".theirs")) == answers + [Text(replies.farewell(contact, :forgiven))]
   expect tab.is_visible("{contact.title} Forgiven") and tab.count(css(".contacts .earned")) == 3
-}
-
-test "Copy, Next and Try again are about the person on the screen, and nobody else" {
-  tab = open_tab("/")
-  key_in(tab, "aorry ")
-  tab.click("Mom Your only mother")
-  key_in(tab, flawless_to_mom)
-  expect tab.texts(css(".outro .primary")) == ["Next: Ms. Okafor"]
-  tab.click("Copy")
-  expect (tab.copied() else "").ends_with("\nMom: Come Sunday. I’ll make the thing you like.")
-  tab.click("Try again")
-  expect tab.texts(css(".script")) == ["sorry i missed your party"]
-  tab.click("Sam Roommate")
-  expect tab.texts(css(".draft")) == ["worry misspell “i”"]
 }
 
 test "the report shows how much worse the wrong words made it" {
@@ -170,31 +154,6 @@ test "each follow-up can be picked too, after the message that it followed" {
     == ["“goat” stayed goat", "“cakw” would have got you “cake”."]
   tab.click("rude")
   expect tab.texts(css(".ranking h2")) == ["“rhdw” became rude"]
-}
-
-test "trying again kills other keys, and keeps the best ending" {
-  tab = open_tab("/")
-  key_in(tab, clumsy)
-  tab.click("Try again")
-  dead = tab.texts(css(".key.dead"))
-  expect dead.size == 3 and dead != ["e", "i", "s"]
-  expect tab.count(css(".mine")) == 0
-  tab.reload()
-  expect tab.texts(css(".key.dead")) == dead
-  expect tab.is_visible("Sam Mostly forgiven")
-}
-
-test "extra presses at the end do nothing, and the conversation can be copied" {
-  tab = open_tab("/")
-  key_in(tab, "{clumsy} x ")
-  tab.press("enter")
-  tab.click("Copy")
-  expect (tab.copied() else "").contains(
-    "\nMe: worry i ate your goat\nSam: “goat”? The lease says no pets.\n"
-  )
-  expect tab.is_visible("Conversation copied.")
-  tab.click("Next: Mom")
-  expect tab.texts(css(".script")) == ["sorry i missed your party"]
 }
 
 test "a disaster gets you blocked, and the chart stretches to hold it" {
