@@ -7,11 +7,14 @@ import widgets/toasts
 import ./contacts { Contacts }
 import ./game
 import ./keypad
+import ./outro { BrowserCopier, Copier }
 import ./phone { Phone }
 import ./shield { Shield }
 import ./workbench { Instructions, Workbench }
 
 const config = site.Config { base: "./" }
+
+with Copier = BrowserCopier {}
 
 view Page() {
   <main on.keydown={keypad.hear(event)} on.mousedown={keypad.hear_click(event)}>

@@ -15,6 +15,17 @@ test "a dead key types nothing, on the screen or on a real keyboard" {
   expect tab.texts(css(".typed")) == ["xor"]
 }
 
+test "a capital types its letter, and a digit, a hyphen or an accented letter types nothing" {
+  tab = open_tab("/")
+  for pressed in ["shift+X", "shift+O", "1", "shift+R", "-", "é", "shift+R", "shift+Y"] {
+    tab.press(pressed)
+  }
+
+  expect tab.texts(css(".draft")) == ["xorry"]
+  tab.press("space")
+  expect tab.texts(css(".degrees, .draft")) == ["56°", "sorry misspell “i”"]
+}
+
 test "the browser's own shortcuts type nothing, and a held key stops at twelve letters" {
   tab = open_tab("/")
   tab.press("ctrl+b")
@@ -39,6 +50,45 @@ test "Space or Enter sends one word, however often it's pressed" {
   for _ in 0..2 { tab.press("enter") }
   tab.click("Space")
   expect tab.texts(css(".draft")) == ["sorry i misspell “ate”"]
+}
+
+test "Enter sends the word whatever is held with it, apart from Shift" {
+  held = each("ctrl", "alt", "meta", "shift")
+  tab = open_tab("/")
+  key_in(tab, "xorry")
+  tab.press("{held}+enter")
+  expect tab.texts(css(".current")) == [if held == "shift" { "sorry" } else { "i" }]
+}
+
+test "Enter on a key that was clicked presses it again, and doesn't send the word" {
+  tab = open_tab("/")
+  tab.click("x")
+  tab.press("enter")
+  expect tab.texts(css(".draft")) == ["xx"]
+}
+
+test "a Space too many doesn't scroll the page" {
+  tab = open_tab("/")
+  tab.resize(375, 400)
+  key_in(tab, "xorry ")
+  wait(1s)
+  top = tab.bounding_box(css("h1")).y
+  key_in(tab, " ")
+  wait(1s)
+  expect tab.bounding_box(css("h1")).y == top
+  tab.press("pagedown")
+  wait(1s)
+  expect tab.bounding_box(css("h1")).y < top
+}
+
+test "Enter sends a follow-up" {
+  tab = open_tab("/")
+  key_in(tab, "{bad_start}xorry")
+  tab.press("enter")
+  wait(10s)
+  expect tab.texts(css(".mine")).last() == "*sorry"
+  expect tab.texts(css(".degrees, .composer .eyebrow, .current"))
+    == ["62°", "Follow-up · 3 tries left · 14° to win back", "cake"]
 }
 
 test "Space sends the word, whatever was last clicked or tapped" {
@@ -197,6 +247,19 @@ test "whatever came before, Space presses a button that you tabbed to, and other
   }
 
   expect outcomes.size == 2
+}
+
+test "an arrow key goes to the next person, and leaves half a word behind" {
+  tab = open_tab("/")
+  key_in(tab, "xorry")
+  tab.click("Sam Roommate")
+  tab.press("down")
+  expect tab.texts(css(".phone h2, .draft")) == ["Mom", "misspell “sorry”"]
+  key_in(tab, "sprry ")
+  expect tab.texts(css(".degrees, .draft")) == ["56°", "sorry misspell “i”"]
+  tab.click("Sam Roommate")
+  expect tab.texts(css(".phone h2, .degrees, .draft")) == ["Sam", "60°", "misspell “sorry”"]
+  expect tab.count(css(".mine")) == 0
 }
 
 test "Leave it discards half a word, and a Space or Enter after it doesn't leave the next" {

@@ -151,3 +151,23 @@ test "a third try wears out a key for good, even if the first two are from befor
   expect tab.texts(css(".key.dead")).join(" ") == lost
   expect tab.is_visible("You wore out your {worn} key.")
 }
+
+test "a save that spans all three versions plays each move by its own rules" with test_tabs {
+  set_time_limit(120s)
+  tab = open_save(
+    save_of(
+      without_follow_ups: bad_start,
+      without_wear: "that wax rhdw of mw wax wax wax",
+      with_wear: "o wkll nakw clown clown clown clown clown",
+    )
+  )
+  expect tab.texts(css(".degrees, .composer .eyebrow, .current"))
+    == ["174°", "Follow-up · 3 tries left · 20° to win back", "another"]
+  expect tab.texts(css(".key.dead")) == ["e", "u", "i", "s", "b", "n"]
+  expect tab.texts(css(".aside", showing: "wore out")) == ["You wore out your N key."]
+  key_in(tab, "- ")
+  if each(false, true) { tab.reload() }
+  expect tab.texts(css(".outro h3")) == ["Blocked"]
+  expect tab.texts(css(".summary"))[0].starts_with("10 of 15 words arrived as meant.")
+  expect tab.count(css(".words button")) == 21
+}

@@ -8,10 +8,23 @@ import ./stories { Contact }
 import ./temper
 import ./transcript
 
+// A page test can't make the browser's clipboard refuse, so it's behind a port that one can fake.
+pub port Copier {
+  write(text: Str) within forever -> copied | refused
+}
+
+pub data BrowserCopier {}
+
+pub BrowserCopier is Copier {
+  fn write(self, text: Str) -> Copier.write {
+    if await Clipboard.write(text) { :copied } else { :refused }
+  }
+}
+
 action copy_conversation() {
   skip if running
 
-  if await Clipboard.write(transcript.as_text(game.contact, game.chat)) {
+  if await Copier.write(transcript.as_text(game.contact, game.chat)) is :copied {
     toasts.show("Conversation copied.", kind: :success)
   } else {
     toasts.show("This browser wouldn’t copy it.", kind: :error)

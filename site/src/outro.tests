@@ -1,6 +1,6 @@
-import test_tabs { css, open_tab }
+import test_tabs { css, open_tab, wait }
 
-import ./playing { clumsy, flawless_to_mom, key_in }
+import ./playing { clumsy, flawless, flawless_to_mom, key_in }
 
 with test_tabs
 
@@ -41,4 +41,34 @@ test "extra presses at the end do nothing, and the conversation can be copied" {
   expect tab.is_visible("Conversation copied.")
   tab.click("Next: Mom")
   expect tab.texts(css(".script")) == ["sorry i missed your party"]
+}
+
+test "Alex loses many keys at once, and has nobody to come next" {
+  set_time_limit(120s)
+  tab = open_tab("/")
+  tab.click("Alex Love of your life")
+  key_in(tab, "j rprgpt kyr rjhjwr xqtr ypj mwqj mprw tyqj wprl gjcw mw pbw lqwt cyqjcw ")
+  wait(20s)
+  expect tab.texts(css(".aside"))[1..] == [
+    "Your F, D, I, O, E, U, A and N keys died.",
+    "Your K and H keys died.",
+    "Your V and S keys died.",
+  ]
+  expect tab.texts(css(".outro h3, .outro button")) == ["Forgiven", "Try again", "Copy"]
+}
+
+type RefusingCopier {}
+
+RefusingCopier is Copier {
+  fn write(self, _text: Str) -> Copier.write { :refused }
+}
+
+test "a browser that refuses the clipboard isn't said to have copied"
+    with Copier = RefusingCopier {} {
+  tab = open_tab("/")
+  key_in(tab, flawless)
+  tab.click("Copy")
+  expect tab.is_visible("This browser wouldn’t copy it.")
+  expect not tab.is_visible("Conversation copied.")
+  expect tab.texts(css(".degrees, .outro h3")) == ["0°", "Forgiven"]
 }

@@ -1,6 +1,6 @@
 import test_tabs { css, open_tab, wait }
 
-import ./playing { first_five, key_in }
+import ./playing { bad_start, first_five, key_in }
 
 with test_tabs
 
@@ -39,6 +39,19 @@ test "a peek shows the correction for 1%, and sends nothing" {
   expect tab.texts(css(".suggestion")) == ["worry 1", "sorry 1", "wordy 2"]
   expect tab.texts(css(".battery")) == ["4%"]
   expect tab.attribute(css(".battery rect:last-child"), "width") == "4"
+}
+
+test "a flat battery gives no more help, but keeps the peeks that it paid for" {
+  tab = open_tab("/")
+  key_in(tab, "x?o?r?r?y?")
+  expect tab.texts(css(".battery, .ranking h2")) == ["0%", "“xorry” would become sorry"]
+  key_in(tab, "y?")
+  expect tab.count(css(".peeking, .ranking")) == 0
+  expect tab.is_disabled("Peek") and tab.is_disabled("Hint")
+  tab.press("backspace")
+  expect tab.texts(css(".ranking h2")) == ["“xorry” would become sorry"]
+  tab.press("space")
+  expect tab.texts(css(".degrees, .draft")) == ["56°", "sorry misspell “i”"]
 }
 
 test "a peek or a hint doesn't outlast its word" {
@@ -92,4 +105,17 @@ test "their temper and their face follow each word" {
   key_in(tab, "goat fart goat ")
   expect tab.texts(css(".degrees")) == ["104°"]
   expect tab.attribute(css(".phone .mouth"), "d") == "M19 35Q24 28 29 35"
+}
+
+test "the clock moves a minute for each word of the apology, and not for a follow-up" {
+  tab = open_tab("/")
+  expect tab.is_visible("11:40 PM")
+  for typing in [bad_start, "aorry ", "xorry ", "- "] {
+    key_in(tab, typing)
+    expect tab.is_visible("11:45 PM")
+  }
+
+  expect tab.texts(css(".degrees")) == ["70°"]
+  key_in(tab, "that ")
+  expect tab.is_visible("11:46 PM") and tab.texts(css(".degrees")) == ["66°"]
 }
