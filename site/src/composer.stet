@@ -19,7 +19,7 @@ pub view Composer(meant: Spelling) {
   live offer = game.chat.offer()
 
   <div class="composer" class.following-up={@offer is not none}>
-    if @offer is some(at) { <Offer wrong={game.chat.sent[at]}/> } else { <Script/> }
+    if @offer is some(place) { <Offer wrong={game.chat.originals[place]}/> } else { <Script/> }
     <p class="lookalikes">
       if game.chat.hint is some(hint) {
         "Type " <b>{written(hint)}</b> " and it wins outright."
@@ -74,7 +74,7 @@ fn nudge(meant: Spelling) -> Text {
 
 // The message that you're aiming for, with its dead letters marked.
 view Script() {
-  index = game.chat.story.exchange_at(game.chat.sent.size) else panic("the apology is over")
+  index = game.chat.story.exchange_at(game.chat.originals.size) else panic("the apology is over")
   done = transcript.unfinished_message(game.chat).size
 
   <p class="eyebrow">"You mean to say · {index + 1} of {game.chat.story.exchanges.size}"</p>
@@ -94,7 +94,7 @@ view Offer(wrong: Reading) {
     "Follow-up · {tries_left.with_noun("try", "tries")} left · {temper.change(wrong)}° to win back"
   </p>
   <p class="script">
-    <span class="typo">{written(wrong.sent())}</span>
+    <span class="typo">{written(wrong.correction())}</span>
     <small>" arrived, but you meant "</small>
     <Wanted word={wrong.meant} is_done={false} is_current={true}/>
   </p>
@@ -103,7 +103,7 @@ view Offer(wrong: Reading) {
 
 view Wanted(word: Spelling, is_done: Bool, is_current: Bool) {
   <span class.done={is_done} class.current={is_current}>
-    for place, letter in word key place {
+    for at, letter in word key at {
       <span class.lost={game.dead.has(letter)}>{letter.name}</span>
     }
   </span>

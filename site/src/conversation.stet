@@ -23,23 +23,24 @@ pub type Move = send(Spelling) | peek(Spelling) | hint | leave
 pub data Reading { meant: Spelling, typed: Spelling, ranking: List<Candidate> }
   where ranking.size > 0
 
-pub fn Reading.sent(self) -> Spelling { @ranking[0].word }
+pub fn Reading.correction(self) -> Spelling { @ranking[0].word }
 
-pub fn Reading.is_right(self) -> Bool { @sent() == @meant }
+pub fn Reading.is_right(self) -> Bool { @correction() == @meant }
 
-// A try at the apology's word in place `at`. The first has no stars, and each follow-up one more.
-pub data SentWord { at: Size, stars: Size, reading: Reading, worn_out: Key? = none }
+// Any word that went out. It was meant as the word at `place` in the apology, where the first is 0.
+// An original has no stars, and each follow-up to it has one more.
+pub data SentWord { place: Size, stars: Size, reading: Reading, worn_out: Key? = none }
 
-pub fn SentWord.starred(self) -> Text { "*".repeat(@stars) + keys.written(@reading.sent()) }
+pub fn SentWord.starred(self) -> Text { "*".repeat(@stars) + keys.written(@reading.correction()) }
 
 pub type Conversation {
   pub readonly story: Story,
   pub readonly keyboard: Keyboard,
   pub readonly history: List<Spelling>,
   // The apology's words, as they arrived the first time.
-  pub readonly sent: List<Reading> = [],
+  pub readonly originals: List<Reading> = [],
   pub readonly follow_ups: List<SentWord> = [],
-  // How many of the sent words are past following up. It stops at the first wrong one that isn't.
+  // How many of the originals are past following up. It stops at the first wrong one that isn't.
   pub readonly settled: Size = 0,
   // The keys that died as each message began.
   pub readonly casualties: List<List<Key>> = [],
@@ -51,32 +52,33 @@ pub type Conversation {
 }
   // The words that the keyboard protects are the story's, in order.
   claim @keyboard.needed == @story.exchanges.flat_map(exchange => exchange.meant)
-  // Each word that was sent stands for the story's word in the same place.
-  claim @sent.size <= @keyboard.needed.size
-  claim every at, reading in @sent { reading.meant == @keyboard.needed[at] }
+  // Each original stands for the story's word in the same place.
+  claim @originals.size <= @keyboard.needed.size
+  claim every place, reading in @originals { reading.meant == @keyboard.needed[place] }
   // Only a wrong word is ever offered, and only while it has a try left and hasn't been put right.
-  claim @settled == @sent.size or (@settled < @sent.size and not @sent[@settled].is_right())
+  claim @settled == @originals.size
+    or (@settled < @originals.size and not @originals[@settled].is_right())
   claim every past in @follow_ups {
-    past.at < @settled
-      or (past.at == @offer() and past.stars < max_tries and not past.reading.is_right())
+    past.place < @settled
+      or (past.place == @offer() and past.stars < max_tries and not past.reading.is_right())
   }
   // Each follow-up is one of at most three tries at a word that arrived wrong.
   claim every past in @follow_ups {
-    past.at < @sent.size
-      and not @sent[past.at].is_right()
-      and past.reading.meant == @sent[past.at].meant
+    past.place < @originals.size
+      and not @originals[past.place].is_right()
+      and past.reading.meant == @originals[past.place].meant
       and 1 <= past.stars <= max_tries
   }
   // They go through the words in order, and none comes after the one that put its word right.
   claim every later, next in @follow_ups {
     every past in @follow_ups[..later] {
-      past.at < next.at
-        or (past.at == next.at and past.stars < next.stars and not past.reading.is_right())
+      past.place < next.place
+        or (past.place == next.place and past.stars < next.stars and not past.reading.is_right())
     }
   }
   // Their stars count the tries, so none is skipped.
   claim every later, next in @follow_ups {
-    next.stars == 1 + @follow_ups[..later].count(past => past.at == next.at)
+    next.stars == 1 + @follow_ups[..later].count(past => past.place == next.place)
   }
   // Only a wrong third follow-up wears out a key. It's one that was pressed in the tries at that
   // word, and it stays dead.
@@ -85,7 +87,7 @@ pub type Conversation {
       past.stars == 3
         and not past.reading.is_right()
         and @keyboard.dead.has(worn)
-        and any tried in @follow_ups { tried.at == past.at and tried.reading.typed.has(worn) }
+        and any tried in @follow_ups { tried.place == past.place and tried.reading.typed.has(worn) }
     }
   }
   // A peek or a hint is never left over from another word, history or keyboard.
@@ -99,7 +101,7 @@ pub type Conversation {
 
 // The seed decides which keys die.
 pub fn Conversation.new(story: Story, seed: Int) -> Conversation {
-  claim result.story == story and result.history == story.history and result.sent.is_empty()
+  claim result.story == story and result.history == story.history and result.originals.is_empty()
   claim result.battery == full_battery and result.follow_ups.is_empty()
 
   var conversation = Conversation {
@@ -116,37 +118,42 @@ pub fn Conversation.new(story: Story, seed: Int) -> Conversation {
 // The place of the wrong word that's on offer. None is, until its whole message has gone out.
 pub fn Conversation.offer(self) -> Size? {
   spec is_message_out = any index in 0..=@story.exchanges.size {
-    @story.start_of(index) == @sent.size
+    @story.start_of(index) == @originals.size
   }
 
   claim (result is not none)
-    == (is_message_out and any at in @settled..@sent.size { not @sent[at].is_right() })
+    == (is_message_out
+      and any place in @settled..@originals.size { not @originals[place].is_right() })
   claim result is none or result == @settled
 
-  if @settled < @sent.size and @story.is_between_messages(@sent.size) { @settled } else { none }
+  if @settled < @originals.size and @story.is_between_messages(@originals.size) {
+    @settled
+  } else {
+    none
+  }
 }
 
 // The place in the apology of the word that you're trying to say.
-fn Conversation.place(self) -> Size { @offer() else @sent.size }
+fn Conversation.place(self) -> Size { @offer() else @originals.size }
 
 // The typo that would have got you a word. It would be a free hint while you can follow that up.
 pub fn Conversation.hindsight(self, word: SentWord) -> Spelling? {
   claim if result is some(typed) {
-    word.at < @settled and is_rescue(typed, word.reading.meant, @keyboard.dead)
+    word.place < @settled and is_rescue(typed, word.reading.meant, @keyboard.dead)
   }
 
-  if word.reading.is_right() or word.at >= @settled { return none }
+  if word.reading.is_right() or word.place >= @settled { return none }
   @keyboard.rescue_for(word.reading.meant)
 }
 
 // Every word that has gone out, in order, so each message is followed by its follow-ups.
 pub fn Conversation.outbox(self) -> List<SentWord> {
   var words = List<SentWord>(), message_start = 0
-  for at, reading in @sent {
-    words.push(SentWord { at, stars: 0, reading })
-    if @story.is_between_messages(at + 1) {
-      words += @follow_ups.filter(past => message_start <= past.at <= at)
-      message_start = at + 1
+  for place, reading in @originals {
+    words.push(SentWord { place, stars: 0, reading })
+    if @story.is_between_messages(place + 1) {
+      words += @follow_ups.filter(past => message_start <= past.place <= place)
+      message_start = place + 1
     }
   }
 
@@ -155,24 +162,24 @@ pub fn Conversation.outbox(self) -> List<SentWord> {
 
 // How many times the word on offer has been followed up so far.
 pub fn Conversation.tries_used(self) -> Size {
-  claim result == @follow_ups.count(past => past.at == @settled)
+  claim result == @follow_ups.count(past => past.place == @settled)
 
-  if @follow_ups.last() is some(latest) and latest.at == @settled { latest.stars } else { 0 }
+  if @follow_ups.last() is some(latest) and latest.place == @settled { latest.stars } else { 0 }
 }
 
 // Whether this is the last try at the word on offer, and the conversation will go on after it.
 pub fn Conversation.is_key_at_stake(self) -> Bool {
-  at = @offer() else return false
-  @tries_used() == max_tries - 1 and next_wrong(@sent, at + 1) < @keyboard.needed.size
+  place = @offer() else return false
+  @tries_used() == max_tries - 1 and next_wrong(@originals, place + 1) < @keyboard.needed.size
 }
 
 // A number that goes up just when a word is sent or left.
-pub fn Conversation.headway(self) -> Int { @sent.size + @follow_ups.size + @settled }
+pub fn Conversation.headway(self) -> Int { @originals.size + @follow_ups.size + @settled }
 
 // The word that you're trying to say, or none once the apology is over.
 pub fn Conversation.next_word(self) -> Spelling? {
   claim result == @story.exchanges.flat_map(exchange => exchange.meant).get(@place())
-  claim if @offer() is some(at) { result == @sent[at].meant }
+  claim if @offer() is some(place) { result == @originals[place].meant }
   claim (result is none) == (@settled == @keyboard.needed.size)
 
   // The last word ends a message, so the apology can't end with a wrong word that wasn't offered.
@@ -211,9 +218,9 @@ pub fn Conversation.peek_at(self, typed: Spelling) -> Reading? {
   @peeks.first_where(peek => peek.typed == typed)
 }
 
-// Every keystroke that has been sent to follow up the word in place `at`, in order.
-spec fn Conversation.pressed_for(self, at: Size) -> [Key] {
-  @follow_ups.filter(past => past.at == at).flat_map(past => past.reading.typed)
+// Every keystroke that has been sent to follow up the word at `place`, in order.
+spec fn Conversation.pressed_for(self, place: Size) -> [Key] {
+  @follow_ups.filter(past => past.place == place).flat_map(past => past.reading.typed)
 }
 
 // `can_wear` is false for a move that was made before keys wore out.
@@ -226,7 +233,8 @@ pub fn Conversation.play(edit self, move: Move, can_wear: Bool = true) {
   claim every victim in old @keyboard.dead { @keyboard.dead.has(victim) }
 
   // Nothing is ever unsent.
-  claim @sent.size >= old @sent.size and @sent[..old @sent.size] == old @sent
+  claim @originals.size >= old @originals.size
+    and @originals[..old @originals.size] == old @originals
   claim @follow_ups.size >= old @follow_ups.size
     and @follow_ups[..old @follow_ups.size] == old @follow_ups
 
@@ -236,17 +244,18 @@ pub fn Conversation.play(edit self, move: Move, can_wear: Bool = true) {
   spec offered = old @offer()
   claim match move {
     :send(typed) if is_allowed => {
-      reading = if offered is none { @sent.last() } else { @follow_ups.last()?.reading }
-      @sent.size == old @sent.size + (if offered is none { 1 } else { 0 })
+      reading = if offered is none { @originals.last() } else { @follow_ups.last()?.reading }
+      @originals.size == old @originals.size + (if offered is none { 1 } else { 0 })
         and @follow_ups.size == old @follow_ups.size + (if offered is none { 0 } else { 1 })
         and reading is some(went)
         and went.meant == old @next_word()
         and went.typed == typed
         and went.ranking == shortlist(typed, old @history, dictionary.words)
-        and went.sent() == went.ranking[0].word
-        and @history == [went.sent()] + old @history
+        and went.correction() == went.ranking[0].word
+        and @history == [went.correction()] + old @history
     }
-    else => @sent == old @sent and @follow_ups == old @follow_ups and @history == old @history
+    else =>
+      @originals == old @originals and @follow_ups == old @follow_ups and @history == old @history
   }
 
   // Nobody who finds a winning typo has a wrong word sent for them.
@@ -255,25 +264,25 @@ pub fn Conversation.play(edit self, move: Move, can_wear: Bool = true) {
   }
 
   // A follow-up is for the word on offer, and has one more star than the last try at it.
-  claim if move is :send(_) and is_allowed and offered is some(at) {
-    @follow_ups[old @follow_ups.size].at == at
+  claim if move is :send(_) and is_allowed and offered is some(place) {
+    @follow_ups[old @follow_ups.size].place == place
       and @follow_ups[old @follow_ups.size].stars == old @tries_used() + 1
   }
 
   // A word stays on offer until it's left, put right or tried a third time. It never comes back,
   // and no other wrong word is passed over.
   claim @settled >= old @settled
-  claim if offered is some(at) {
+  claim if offered is some(place) {
     is_done = is_allowed and match move {
       :send(_) => old @tries_used() == 2 or @history[0] == old @next_word()
       :leave => true
       else => false
     }
 
-    if is_done { @settled > at } else { @offer() == at }
+    if is_done { @settled > place } else { @offer() == place }
   }
 
-  claim every at in old @settled..@settled { at == offered or @sent[at].is_right() }
+  claim every place in old @settled..@settled { place == offered or @originals[place].is_right() }
 
   // A wrong third follow-up wears out the key that its three tries have worn most, of those that
   // can be spared, unless it ends the conversation. No other move wears one out.
@@ -282,7 +291,7 @@ pub fn Conversation.play(edit self, move: Move, can_wear: Bool = true) {
         and latest.stars == 3
         and not latest.reading.is_right()
         and @next_word() is not none {
-      (old @keyboard).is_next_to_wear(latest.worn_out, @pressed_for(latest.at))
+      (old @keyboard).is_next_to_wear(latest.worn_out, @pressed_for(latest.place))
     } else {
       latest.worn_out is none
     }
@@ -403,20 +412,20 @@ fn Conversation.read(self, typed: Spelling) -> Reading {
 fn Conversation.send(edit self, typed: Spelling, can_wear: Bool) {
   reading = @read(typed)
   (@peeks, @hint) = ([], none)
-  @history.insert(0, reading.sent())
-  if @offer() is some(at) {
-    @follow_up(at, reading, can_wear)
+  @history.insert(0, reading.correction())
+  if @offer() is some(place) {
+    @follow_up(place, reading, can_wear)
   } else {
-    @sent.push(reading)
-    @settled = next_wrong(@sent, @settled)
+    @originals.push(reading)
+    @settled = next_wrong(@originals, @settled)
   }
 
   @spread_crack()
 }
 
 // The last miss at a word wears out a key, if there's anything left to type.
-fn Conversation.follow_up(edit self, at: Size, reading: Reading, can_wear: Bool) {
-  proved require @offer() == at and reading.meant == @sent[at].meant
+fn Conversation.follow_up(edit self, place: Size, reading: Reading, can_wear: Bool) {
+  proved require @offer() == place and reading.meant == @originals[place].meant
   proved require @peeks.is_empty() and @hint is none
   spec tries = old @tries_used() + 1
   spec made = old @follow_ups.size
@@ -427,55 +436,56 @@ fn Conversation.follow_up(edit self, at: Size, reading: Reading, can_wear: Bool)
     settled: @settled,
   })
 
-  claim @settled == if reading.is_right() or tries == 3 { next_wrong(@sent, at + 1) } else { at }
+  claim @settled
+    == if reading.is_right() or tries == 3 { next_wrong(@originals, place + 1) } else { place }
   claim @follow_ups
     == old @follow_ups
-      + [SentWord { at, stars: tries, reading, worn_out: @follow_ups[made].worn_out }]
+      + [SentWord { place, stars: tries, reading, worn_out: @follow_ups[made].worn_out }]
   claim @keyboard.dead == old @keyboard.dead + @follow_ups[made..].filter_map(past => past.worn_out)
   claim if can_wear and tries == 3 and not reading.is_right() and @settled < @keyboard.needed.size {
-    (old @keyboard).is_next_to_wear(@follow_ups[made].worn_out, @pressed_for(at))
+    (old @keyboard).is_next_to_wear(@follow_ups[made].worn_out, @pressed_for(place))
   } else {
     @follow_ups[made].worn_out is none
   }
 
   stars = @tries_used() + 1
-  if reading.is_right() or stars == max_tries { @settled = next_wrong(@sent, at + 1) }
+  if reading.is_right() or stars == max_tries { @settled = next_wrong(@originals, place + 1) }
   is_last_miss = stars == max_tries and not reading.is_right()
   worn_out = if can_wear and is_last_miss and @settled < @keyboard.needed.size {
-    @keyboard.wear_out(keystrokes(@follow_ups, at) + reading.typed)
+    @keyboard.wear_out(keystrokes(@follow_ups, place) + reading.typed)
   } else {
     none
   }
 
-  @follow_ups.push(SentWord { at, stars, reading, worn_out })
+  @follow_ups.push(SentWord { place, stars, reading, worn_out })
 }
 
 fn Conversation.leave(edit self) {
-  @settled = next_wrong(@sent, @settled + 1)
+  @settled = next_wrong(@originals, @settled + 1)
   (@peeks, @hint) = ([], none)
   @spread_crack()
 }
 
-// The keys that were pressed in the tries so far at the word in place `at`.
-fn keystrokes(follow_ups: [SentWord], at: Size) -> List<Key> {
+// The keys that were pressed in the tries so far at the word at `place`.
+fn keystrokes(follow_ups: [SentWord], place: Size) -> List<Key> {
   claim every used in result {
-    any past in follow_ups { past.at == at and past.reading.typed.has(used) }
+    any past in follow_ups { past.place == place and past.reading.typed.has(used) }
   }
 
-  follow_ups.filter(past => past.at == at).flat_map(past => past.reading.typed)
+  follow_ups.filter(past => past.place == place).flat_map(past => past.reading.typed)
 }
 
 // The place of the first wrong word from `start` on, or the end if there's none.
-fn next_wrong(sent: [Reading], start: Size) -> Size {
-  claim min(start, sent.size) <= result <= sent.size
-  claim result == sent.size or not sent[result].is_right()
-  claim every at in start..result { sent[at].is_right() }
+fn next_wrong(originals: [Reading], start: Size) -> Size {
+  claim min(start, originals.size) <= result <= originals.size
+  claim result == originals.size or not originals[result].is_right()
+  claim every place in start..result { originals[place].is_right() }
 
-  for at in start..sent.size {
-    if not sent[at].is_right() { return at }
+  for place in start..originals.size {
+    if not originals[place].is_right() { return place }
   }
 
-  sent.size
+  originals.size
 }
 
 // Keys die as each message begins. The more that it needs a letter, the likelier that is to go.
@@ -492,8 +502,8 @@ fn Conversation.spread_crack(edit self) {
     == old @keyboard.dead + @casualties[old @casualties.size..].flat_map(lost => lost)
   claim if @offer() is not none { @casualties == old @casualties }
 
-  index = @story.exchange_at(@sent.size) else return
-  if @story.start_of(index) != @sent.size or @offer() is not none { return }
+  index = @story.exchange_at(@originals.size) else return
+  if @story.start_of(index) != @originals.size or @offer() is not none { return }
   exchange = @story.exchanges[index]
   var victims = exchange.meant.flat_map(word => word)
   @luck.shuffle(edit victims)

@@ -23,7 +23,7 @@ fn after_sending(text: Str) -> Conversation {
 }
 
 fn said(conversation: Conversation) -> Text {
-  sentence(conversation.sent.map(reading => reading.sent()))
+  sentence(conversation.originals.map(reading => reading.correction()))
 }
 
 // A wrong correction is sent, and a sent word wins the next tie.
@@ -42,7 +42,7 @@ test "a peek is paid for once, and sends nothing" {
   conversation.play(:peek(spell("aorry")))
   conversation.play(:peek([]))
   expect conversation.battery == 4 and said(conversation) == ""
-  expect conversation.peek_at(spell("aorry"))?.sent() == spell("worry")
+  expect conversation.peek_at(spell("aorry"))?.correction() == spell("worry")
 }
 
 test "a peek settles a tie by the latest history, as sending does" {
@@ -51,7 +51,7 @@ test "a peek settles a tie by the latest history, as sending does" {
   peek = conversation.peeks[0]
   conversation.play(:send(spell("aorry")))
   expect said(conversation) == "sorry sorry"
-  expect conversation.sent[1] == peek
+  expect conversation.originals[1] == peek
 }
 
 test "a hint is for the next word, wherever in the story it's asked for" {
@@ -62,7 +62,7 @@ test "a hint is for the next word, wherever in the story it's asked for" {
     expect (helped.hint is not none) == meant.any(letter => helped.keyboard.dead.has(letter))
     if helped.hint is some(typed) {
       helped.play(:send(typed))
-      expect helped.sent[conversation.sent.size].sent() == meant
+      expect helped.originals[conversation.originals.size].correction() == meant
       hints += 1
     }
 
@@ -114,8 +114,12 @@ test "keys die only as a message begins, stay dead, and are each announced once"
 
 // Each follow-up so far, and then the word on offer.
 fn followed(conversation: Conversation) -> Text {
-  var parts = conversation.follow_ups.map(past => "{past.stars} {written(past.reading.sent())}")
-  if conversation.offer() is some(at) { parts.push("{written(conversation.sent[at].meant)}?") }
+  var parts =
+    conversation.follow_ups.map(past => "{past.stars} {written(past.reading.correction())}")
+  if conversation.offer() is some(place) {
+    parts.push("{written(conversation.originals[place].meant)}?")
+  }
+
   parts.join(", ")
 }
 
@@ -154,7 +158,7 @@ test "whatever you've sent, the word on offer can be put right, and the same key
     if conversation.offer() is not none {
       var mended = copy conversation
       send_rescue(edit mended)
-      expect mended.follow_ups.last()?.reading.sent() == meant
+      expect mended.follow_ups.last()?.reading.correction() == meant
     }
 
     working = working_keys(conversation)

@@ -17,11 +17,11 @@ data Level { actual: Int, intended: Int }
 
 // One level for the start, and one after each word. The apology that you meant has no follow-ups.
 fn levels_of(conversation: Conversation) -> List<Level> {
-  start = temper.at_start(conversation.sent.size)
+  start = temper.at_start(conversation.originals.size)
   var level = Level { actual: start, intended: start }
   var levels: List<Level> = [level]
   for word in conversation.outbox() {
-    level.actual += temper.change_by(word, conversation.sent)
+    level.actual += temper.change_by(word, conversation.originals)
     if word.stars == 0 { level.intended -= temper.cooling }
     levels.push(level)
   }

@@ -1,7 +1,7 @@
 // The page's state.
 import storage
 
-import ./conversation { Conversation, Move, Reading }
+import ./conversation { Conversation, Move, Reading, SentWord }
 import ./keys { Key, Spelling }
 import ./progress { Attempt, Progress }
 import ./stories { Contact }
@@ -32,27 +32,24 @@ pub live is_over = @meant is none
 
 pub live outbox = @chat.outbox()
 
-// The position in the outbox of the word that was picked from the damage report, if any.
-var reviewed: Size? = none
+// The word that was picked from the damage report, if any.
+var picked: SentWord? = none
 
-// While a word is on offer, the runners-up are those of the latest try at it.
-pub live inspected_at: Int = if @reviewed is some(at) {
-  at
-} else if @chat.offer() is some(offered) {
-  @outbox.find_last_where(word => word.at == offered) else panic("only a sent word is offered")
+// The word whose runners-up are on show, unless you're peeking. While one is on offer, that's the
+// latest try at it.
+pub live inspected_word: SentWord? = if @picked is not none {
+  @picked
+} else if @chat.offer() is some(place) {
+  @outbox.last_where(word => word.place == place) else panic("only a sent word is offered")
 } else {
-  @outbox.size - 1
+  @outbox.last()
 }
 
 pub live peeked: Reading? = @chat.peek_at(@typed)
 pub live is_peeking = @peeked is not none
 
 // The correction whose runners-up are on show.
-pub live inspected: Reading? = if @is_peeking {
-  @peeked
-} else {
-  @outbox.get(@inspected_at)?.reading
-}
+pub live inspected_reading: Reading? = if @is_peeking { @peeked } else { @inspected_word?.reading }
 
 pub fn press(letter: Key) {
   if @is_over or @dead.has(letter) or @typed.size >= max_typed { return }
@@ -75,7 +72,7 @@ pub fn peek() { play(:peek(@typed)) }
 
 pub fn ask_for_hint() { play(:hint) }
 
-pub fn review(at: Size) { @reviewed = at }
+pub fn inspect(word: SentWord) { @picked = word }
 
 fn play(move: Move) {
   if not @chat.allows(move) { return }
@@ -115,6 +112,6 @@ fn show_saved() {
   @attempt = @saved.value.attempt_with(@contact)
   @chat = @saved.value.resume(@contact)
   @typed = []
-  @reviewed = none
+  @picked = none
   @sitting += 1
 }

@@ -34,7 +34,7 @@ test "the warning begins with the wrong words that the closest typos most often 
     counts.truncate(commonest.size)
     expect (written(word), counts) == (written(word), commonest)
     expect not warned.has(word)
-    chat.play(:send(chat.keyboard.rescues[chat.sent.size]))
+    chat.play(:send(chat.keyboard.rescues[chat.originals.size]))
   }
 }
 

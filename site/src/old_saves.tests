@@ -49,12 +49,12 @@ test "a save from before follow-ups reads and stands as it did then, wherever it
   for count in [2, 5, 9, 10, 15] {
     save = save_of(contact: contact.name, without_follow_ups: typos_and_help(contact, count))
     chat = json.decode<Progress>(save).resume(contact)
-    expect chat.sent.size == count
+    expect chat.originals.size == count
     seen += [
       transcript.as_text(contact, chat),
       "{temper.now(chat)}° {chat.battery}% {written(chat.next_word() else [])}",
       sentence(chat.history + [chat.keyboard.dead]),
-      sentence(chat.peeks.map(peek => peek.sent()) + [chat.hint else []]),
+      sentence(chat.peeks.map(peek => peek.correction()) + [chat.hint else []]),
     ]
   }
 

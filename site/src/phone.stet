@@ -37,7 +37,7 @@ pub view Phone() {
 view StatusBar() {
   <div class="status-bar">
     // Every word of the apology takes you a minute, and a follow-up is dashed off in no time.
-    <span>"11:{40 + game.chat.sent.size} PM"</span>
+    <span>"11:{40 + game.chat.originals.size} PM"</span>
     <span class="camera"></span>
     <span class="battery">
       "{game.chat.battery}%"

@@ -25,7 +25,7 @@ test "any saved moves give the same conversation when they're read back" (moves:
   }
 
   resumed = json.decode<Progress>(json.encode(progress)).resume(:sam)
-  expect resumed.sent == played.sent and resumed.battery == played.battery
+  expect resumed.originals == played.originals and resumed.battery == played.battery
   expect resumed.keyboard.dead == played.keyboard.dead and resumed.history == played.history
   expect resumed.follow_ups == played.follow_ups and resumed.offer() == played.offer()
   expect resumed.peeks == played.peeks and resumed.hint == played.hint
@@ -53,7 +53,7 @@ test "a new move is kept apart from the older ones, and is replayed after them" 
   expect progress.record_move(:sam, progress.attempt_with(:sam), :send([:c]))
   expect json.encode(progress)
     == save_of(without_follow_ups: "z", without_wear: "x", with_wear: "c")
-  expect sentence(progress.resume(:sam).sent.map(reading => reading.typed)) == "z x c"
+  expect sentence(progress.resume(:sam).originals.map(reading => reading.typed)) == "z x c"
 }
 
 test "whatever a save leaves out is as in a new game" {
@@ -99,7 +99,7 @@ test "a first try that was saved by an earlier version replays as it was played"
 
   resumed = progress.resume(contact)
   expect sentence(resumed.casualties) == lost
-  expect resumed.sent.map(reading => reading.sent()) == story_of(contact).needed()
+  expect resumed.originals.map(reading => reading.correction()) == story_of(contact).needed()
 }
 
 // The test above sends only winning typos, but any word can be what someone's typo became, and any

@@ -11,14 +11,14 @@ const suggestion_count = 3
 
 pub view Suggestions() {
   <div class="suggestions" class.peeking={game.is_peeking} role="status">
-    if game.inspected is some(reading) {
+    if game.inspected_reading is some(reading) {
       <span class="source">
         if game.is_peeking { "Peek:" } else { "“{written(reading.typed)}” →" }
       </span>
-      for place, candidate in reading.ranking[..suggestion_count] key place {
+      for rank, candidate in reading.ranking[..suggestion_count] key rank {
         <span
           class="suggestion"
-          class.won={place == 0}
+          class.won={rank == 0}
           class.meant={candidate.word == reading.meant}
         >
           "{written(candidate.word)} " <b>{candidate.cost}</b>
@@ -91,8 +91,8 @@ pub view Ranking(
   <section class="panel ranking" class.right={reading.is_right()}>
     <p class="eyebrow">{heading}</p>
     <h2>
-      "“{written(reading.typed)}” {verb(is_peek, reading.typed == reading.sent())} "
-      <em>{written(reading.sent())}</em>
+      "“{written(reading.typed)}” {verb(is_peek, reading.typed == reading.correction())} "
+      <em>{written(reading.correction())}</em>
     </h2>
     <p class="verdict">{verdict(reading)}</p>
     <data_table.Table table={@table} label="The nearest words" cards={false}>

@@ -18,9 +18,9 @@ pub view Report() {
       }
     </h2>
     <p class="summary">
-      "{game.chat.sent.count(reading => reading.is_right())} of {game.chat.sent.size} words arrived as meant. "
+      "{game.chat.originals.count(reading => reading.is_right())} of {game.chat.originals.size} words arrived as meant. "
       if @final > 0 { "You put {@put_right} right. " }
-      "{game.contact.title} went from {temper.at_start(game.chat.sent.size)}° to {@final}°."
+      "{game.contact.title} went from {temper.at_start(game.chat.originals.size)}° to {@final}°."
       if @final > 0 {
         " The dashed line down to 0° is the apology you meant to send."
       }
@@ -28,15 +28,15 @@ pub view Report() {
     <FeverChart conversation={game.chat}/>
     <p class="eyebrow">"Pick a word to see what happened"</p>
     <div class="words">
-      for at, word in game.outbox key at {
+      for index, word in game.outbox key index {
         reading = word.reading
 
         <button
           class="plain"
           class.wrong={not reading.is_right()}
           class.follow-up={word.stars > 0}
-          aria-pressed={game.inspected_at == at}
-          on.click={game.review(at)}
+          aria-pressed={game.inspected_word == word}
+          on.click={game.inspect(word)}
         >
           if not reading.is_right() { <del>{written(reading.meant)}</del> " " }
           {word.starred()}

@@ -40,10 +40,10 @@ pub fn Story.is_between_messages(self, count: Size) -> Bool {
   false
 }
 
-// Which exchange the needed word at `position` belongs to, or none if that's past the end.
-pub fn Story.exchange_at(self, position: Int) -> Size? {
+// Which exchange the needed word at `place` belongs to, or none if that's past the end.
+pub fn Story.exchange_at(self, place: Int) -> Size? {
   for index in 0..@exchanges.size {
-    if position < @start_of(index + 1) { return index }
+    if place < @start_of(index + 1) { return index }
   }
 
   none

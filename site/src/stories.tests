@@ -7,7 +7,7 @@ test "every apology is fifteen built-in words" {
 }
 
 expect cake.start_of(0) == 0 and cake.start_of(2) == 10
-expect [0, 4, 5, 14, 15].map(position => cake.exchange_at(position)) == [0, 0, 1, 2, none]
+expect [0, 4, 5, 14, 15].map(place => cake.exchange_at(place)) == [0, 0, 1, 2, none]
 
 expect [0, 1, 4, 5, 6, 10, 14, 15].filter(count => cake.is_between_messages(count))
   == [0, 5, 10, 15]

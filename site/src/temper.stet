@@ -15,55 +15,58 @@ table heat(tone: Tone) -> Int {
 pub fn change(reading: Reading) -> Int {
   claim if reading.is_right() { result == -cooling } else { result > 0 }
 
-  if reading.is_right() { -cooling } else { heat(dictionary.tone_of(reading.sent())) }
+  if reading.is_right() { -cooling } else { heat(dictionary.tone_of(reading.correction())) }
 }
 
 // A right follow-up takes back what the wrong word added, and any other word counts for itself.
-pub fn change_by(word: SentWord, sent: [Reading]) -> Int {
+pub fn change_by(word: SentWord, originals: [Reading]) -> Int {
   if word.stars > 0 and word.reading.is_right() {
-    -change(sent[word.at])
+    -change(originals[word.place])
   } else {
     change(word.reading)
   }
 }
 
 // What the wrong words among these added.
-spec fn heat_of(sent: [Reading]) -> Int { sent.sum(reading => max(0, change(reading))) }
+spec fn heat_of(originals: [Reading]) -> Int { originals.sum(reading => max(0, change(reading))) }
 
 pub fn at_start(needed: Size) -> Int { needed * cooling }
 
-// Their temper once `sent` has gone out, in an apology of `needed` words, leaving follow-ups aside.
-pub fn after(sent: [Reading], needed: Size) -> Int {
+// Their temper once these originals have gone out, in an apology of `needed` words.
+pub fn after(originals: [Reading], needed: Size) -> Int {
   // It only falls as fast as you'd planned while every word is right.
-  claim result >= (needed - sent.size) * cooling
-  claim (result == (needed - sent.size) * cooling) == sent.all(reading => reading.is_right())
-  claim result == (needed - sent.count(reading => reading.is_right())) * cooling + heat_of(sent)
+  claim result >= (needed - originals.size) * cooling
+  claim (result == (needed - originals.size) * cooling)
+    == originals.all(reading => reading.is_right())
+  claim result
+    == (needed - originals.count(reading => reading.is_right())) * cooling + heat_of(originals)
 
   var degrees = at_start(needed)
-  for reading in sent { degrees += change(reading) }
+  for reading in originals { degrees += change(reading) }
 
   degrees
 }
 
 pub fn now(conversation: Conversation) -> Int {
-  spec sent = conversation.sent
+  spec originals = conversation.originals
   spec needed = conversation.keyboard.needed.size
   claim result
-    == after(sent, needed) + conversation.follow_ups.sum(past => {
-      if past.reading.is_right() { -change(sent[past.at]) } else { change(past.reading) }
+    == after(originals, needed) + conversation.follow_ups.sum(past => {
+      if past.reading.is_right() { -change(originals[past.place]) } else { change(past.reading) }
     })
 
   // Follow-ups can't be farmed. At best, the wrong words add nothing, and only the words that were
   // right the first time cool them.
-  claim result >= (needed - sent.count(reading => reading.is_right())) * cooling
+  claim result >= (needed - originals.count(reading => reading.is_right())) * cooling
 
-  var degrees = after(conversation.sent, conversation.keyboard.needed.size)
+  var degrees = after(conversation.originals, conversation.keyboard.needed.size)
   for done, past in conversation.follow_ups {
     // So far, only the heat of words before this one can have been taken back.
     invariant degrees
-      >= after(sent, needed) - heat_of(sent[..conversation.follow_ups.get(done)?.at else sent.size])
+      >= after(originals, needed)
+        - heat_of(originals[..conversation.follow_ups.get(done)?.place else originals.size])
 
-    degrees += change_by(past, conversation.sent)
+    degrees += change_by(past, conversation.originals)
   }
 
   degrees
@@ -80,16 +83,17 @@ pub table Ending | title: Str                  | hearts: Int {
 
 // There's no ending while a word is still to be sent or on offer.
 pub fn ending(conversation: Conversation) -> Ending? {
-  spec is_over =
-    conversation.sent.size == conversation.keyboard.needed.size and conversation.offer() is none
+  spec is_over = conversation.originals.size == conversation.keyboard.needed.size
+    and conversation.offer() is none
   claim (result is not none) == is_over
   claim (result == :forgiven)
-    == (is_over and every reading in conversation.sent { reading.ranking[0].word == reading.meant })
+    == (is_over
+      and every reading in conversation.originals { reading.ranking[0].word == reading.meant })
   claim (result == :forgiven) == (is_over and now(conversation) == 0)
   claim (result == :blocked) == (is_over and now(conversation) >= 100)
 
   if conversation.next_word() is not none { return none }
-  (start, end) = (at_start(conversation.sent.size), now(conversation))
+  (start, end) = (at_start(conversation.originals.size), now(conversation))
   if end == 0 { return :forgiven }
   if end >= boiling_point { return :blocked }
   if end > start { return :worse }

@@ -13,7 +13,7 @@ fn apology(mistakes: Str) -> Conversation {
 }
 
 expect after([], 15) == 60
-expect after(apology("worry").sent[..3], 15) == 60
+expect after(apology("worry").originals[..3], 15) == 60
 
 test "each ending comes at its own temper" {
   (mistakes, degrees, expected) = each(

@@ -42,7 +42,7 @@ pub view Thread() {
 // Corrected words, with a squiggle under each one that you didn't mean.
 pub view Words(message: [Reading]) {
   for at, reading in message key at {
-    <span class.typo={not reading.is_right()}>{written(reading.sent())}</span>
+    <span class.typo={not reading.is_right()}>{written(reading.correction())}</span>
     " "
   }
 }

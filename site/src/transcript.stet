@@ -19,11 +19,11 @@ pub fn bubbles(contact: Contact, conversation: Conversation) -> List<Bubble> {
     if not lost.is_empty() { thread.push(:notice(obituary(lost))) }
 
     (start, end) = (story.start_of(index), story.start_of(index + 1))
-    if conversation.sent.size < end { return thread }
-    message = conversation.sent[start..end]
+    if conversation.originals.size < end { return thread }
+    message = conversation.originals[start..end]
     thread.push(:mine(message))
     thread.push(:theirs(complaint(contact, message, edit tones_heard) else exchange.thanks))
-    for past in conversation.follow_ups.filter(word => start <= word.at < end) {
+    for past in conversation.follow_ups.filter(word => start <= word.place < end) {
       thread.push(:follow_up(past))
       thread.push(:theirs(comeback(contact, conversation, past, edit outcomes)))
       if past.worn_out is some(worn) {
@@ -31,7 +31,7 @@ pub fn bubbles(contact: Contact, conversation: Conversation) -> List<Bubble> {
       }
     }
 
-    if conversation.offer() is some(at) and at < end { return thread }
+    if conversation.offer() is some(place) and place < end { return thread }
   }
 
   ending = temper.ending(conversation) else panic("the apology isn't over")
@@ -45,8 +45,8 @@ pub fn bubbles(contact: Contact, conversation: Conversation) -> List<Bubble> {
 
 // The words that have been corrected so far in the message that's being typed.
 pub fn unfinished_message(conversation: Conversation) -> List<Reading> {
-  index = conversation.story.exchange_at(conversation.sent.size) else return []
-  conversation.sent[conversation.story.start_of(index)..]
+  index = conversation.story.exchange_at(conversation.originals.size) else return []
+  conversation.originals[conversation.story.start_of(index)..]
 }
 
 fn obituary(lost: [Key]) -> Text {
@@ -63,7 +63,7 @@ fn obituary(lost: [Key]) -> Text {
 fn complaint(contact: Contact, message: [Reading], edit tones_heard: List<Tone>) -> Text? {
   worst = try message.max_by(temper.change)
   if worst.is_right() { return none }
-  tone = dictionary.tone_of(worst.sent())
+  tone = dictionary.tone_of(worst.correction())
   retort = match tones_heard.count(heard => heard == tone) {
     0 => replies.retort(contact, tone)
     1 => replies.weary_retorts(contact).0
@@ -71,17 +71,17 @@ fn complaint(contact: Contact, message: [Reading], edit tones_heard: List<Tone>)
   }
 
   tones_heard.push(tone)
-  retort.replace("*", keys.written(worst.sent()))
+  retort.replace("*", keys.written(worst.correction()))
 }
 
 fn outcome_of(conversation: Conversation, follow_up: SentWord) -> Outcome {
   if follow_up.reading.is_right() { return :put_right }
-  word = follow_up.reading.sent()
-  is_repeat = conversation.sent[follow_up.at].sent() == word
+  word = follow_up.reading.correction()
+  is_repeat = conversation.originals[follow_up.place].correction() == word
     or conversation.follow_ups.any(
-      past => past.at == follow_up.at
+      past => past.place == follow_up.place
         and past.stars < follow_up.stars
-        and past.reading.sent() == word
+        and past.reading.correction() == word
     )
   if is_repeat { :same_again } else { :newly_wrong }
 }
@@ -97,14 +97,14 @@ fn comeback(
   lines = replies.comebacks(contact, outcome)
   line = lines[outcomes.count(earlier => earlier == outcome) % lines.size]
   outcomes.push(outcome)
-  line.replace("*", keys.written(follow_up.reading.sent()))
+  line.replace("*", keys.written(follow_up.reading.correction()))
 }
 
 // The conversation as plain text, to paste to a friend.
 pub fn as_text(contact: Contact, conversation: Conversation) -> Text {
   lines = bubbles(contact, conversation).map(bubble => match bubble {
     :theirs(text) => "{contact.title}: {text}"
-    :mine(message) => "Me: {keys.sentence(message.map(reading => reading.sent()))}"
+    :mine(message) => "Me: {keys.sentence(message.map(reading => reading.correction()))}"
     :follow_up(word) => "Me: {word.starred()}"
     :notice(text) => "({text})"
   })

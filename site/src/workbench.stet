@@ -12,7 +12,7 @@ pub view Workbench() {
     if game.is_over { <Report/> }
     if game.peeked is some(reading) {
       <Ranking reading={reading} heading="Just a peek" is_peek={true}/>
-    } else if game.outbox.get(game.inspected_at) is some(word) {
+    } else if game.inspected_word is some(word) {
       <Correction word={word}/>
     } else {
       <section class="panel"><Instructions/></section>
@@ -20,14 +20,20 @@ pub view Workbench() {
     if game.meant is some(meant) { <Aim meant={meant}/> }
 
     // The word on offer may have taken the place of the one that you've just sent.
-    if game.chat.offer() is some(at) and game.outbox.last() is some(latest) and latest.at != at {
+    if game.chat.offer() is some(offered)
+        and game.outbox.last() is some(latest)
+        and latest.place != offered {
       <Correction word={latest}/>
     }
   </div>
 }
 
 view Correction(word: SentWord) {
-  heading = if word.at == game.chat.offer() { "The word on offer" } else { "What autocorrect did" }
+  heading = if word.place == game.chat.offer() {
+    "The word on offer"
+  } else {
+    "What autocorrect did"
+  }
 
   <Ranking reading={word.reading} heading={heading} hindsight={game.chat.hindsight(word)}/>
 }
