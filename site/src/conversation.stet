@@ -8,12 +8,11 @@ import ./keys { Key, Spelling }
 import ./misspellings { can_type, is_on_working_keys, is_rescue }
 import ./stories { Exchange, Story }
 
-pub const full_battery = 5
-pub const peek_drain = 1
-pub const hint_drain = 2
-pub const max_tries = 3
-
-pub type Battery = Int where 0 <= it <= full_battery
+part conversation/sending
+part conversation/follow_ups
+part conversation/dead_keys
+part conversation/wear
+part conversation/battery
 
 // A peek shows what some keystrokes would become, and a hint gives away a winning misspelling.
 // While a wrong word is on offer, what you send is a follow-up to it, unless you leave it.
@@ -60,14 +59,14 @@ pub type Conversation {
     or (@settled < @originals.size and not @originals[@settled].is_right())
   claim every past in @follow_ups {
     past.place < @settled
-      or (past.place == @offer() and past.stars < max_tries and not past.reading.is_right())
+      or (past.place == @offer() and past.stars < 3 and not past.reading.is_right())
   }
   // Each follow-up is one of at most three tries at a word that arrived wrong.
   claim every past in @follow_ups {
     past.place < @originals.size
       and not @originals[past.place].is_right()
       and past.reading.meant == @originals[past.place].meant
-      and 1 <= past.stars <= max_tries
+      and 1 <= past.stars <= 3
   }
   // They go through the words in order, and none comes after the one that put its word right.
   claim every later, next in @follow_ups {
@@ -115,63 +114,8 @@ pub fn Conversation.new(story: Story, seed: Int) -> Conversation {
   conversation
 }
 
-// The place of the wrong word that's on offer. None is, until its whole message has gone out.
-pub fn Conversation.offer(self) -> Size? {
-  spec is_message_out = any index in 0..=@story.exchanges.size {
-    @story.start_of(index) == @originals.size
-  }
-
-  claim (result is not none)
-    == (is_message_out
-      and any place in @settled..@originals.size { not @originals[place].is_right() })
-  claim result is none or result == @settled
-
-  if @settled < @originals.size and @story.is_between_messages(@originals.size) {
-    @settled
-  } else {
-    none
-  }
-}
-
 // The place in the apology of the word that you're trying to say.
 fn Conversation.place(self) -> Size { @offer() else @originals.size }
-
-// The typo that would have got you a word. It would be a free hint while you can follow that up.
-pub fn Conversation.hindsight(self, word: SentWord) -> Spelling? {
-  claim if result is some(typed) {
-    word.place < @settled and is_rescue(typed, word.reading.meant, @keyboard.dead)
-  }
-
-  if word.reading.is_right() or word.place >= @settled { return none }
-  @keyboard.rescue_for(word.reading.meant)
-}
-
-// Every word that has gone out, in order, so each message is followed by its follow-ups.
-pub fn Conversation.outbox(self) -> List<SentWord> {
-  var words = List<SentWord>(), message_start = 0
-  for place, reading in @originals {
-    words.push(SentWord { place, stars: 0, reading })
-    if @story.is_between_messages(place + 1) {
-      words += @follow_ups.filter(past => message_start <= past.place <= place)
-      message_start = place + 1
-    }
-  }
-
-  words
-}
-
-// How many times the word on offer has been followed up so far.
-pub fn Conversation.tries_used(self) -> Size {
-  claim result == @follow_ups.count(past => past.place == @settled)
-
-  if @follow_ups.last() is some(latest) and latest.place == @settled { latest.stars } else { 0 }
-}
-
-// Whether this is the last try at the word on offer, and the conversation will go on after it.
-pub fn Conversation.is_key_at_stake(self) -> Bool {
-  place = @offer() else return false
-  @tries_used() == max_tries - 1 and next_wrong(@originals, place + 1) < @keyboard.needed.size
-}
 
 // A number that goes up just when a word is sent or left.
 pub fn Conversation.headway(self) -> Int { @originals.size + @follow_ups.size + @settled }
@@ -211,16 +155,6 @@ pub fn Conversation.allows(self, move: Move) -> Bool {
       meant.any(letter => @keyboard.dead.has(letter)) and @battery >= hint_drain and @hint is none
     :leave => @offer() is not none
   }
-}
-
-// The peek that has already been paid for at these keystrokes, if there is one.
-pub fn Conversation.peek_at(self, typed: Spelling) -> Reading? {
-  @peeks.first_where(peek => peek.typed == typed)
-}
-
-// Every keystroke that has been sent to follow up the word at `place`, in order.
-spec fn Conversation.pressed_for(self, place: Size) -> [Key] {
-  @follow_ups.filter(past => past.place == place).flat_map(past => past.reading.typed)
 }
 
 // `can_wear` is false for a move that was made before keys wore out.
@@ -359,155 +293,4 @@ pub fn Conversation.play_and_leave(edit self, move: Move) {
 
   @play(move, can_wear: false)
   while @offer() is not none { @play(:leave) }
-}
-
-// A peek shows the very ranking that `play` then sends.
-pub proof fn peek_tells_the_truth(conversation: Conversation, typed: Spelling) {
-  claim if conversation.peek_at(typed) is some(peek) {
-    peek.typed == typed
-      and peek.meant == conversation.next_word()
-      and peek.ranking == shortlist(typed, conversation.history, dictionary.words)
-  }
-}
-
-// While any key is dead, every word of every message has a misspelling that wins outright.
-pub proof fn apology_is_protected(conversation: Conversation, exchange: Exchange, word: Spelling) {
-  require conversation.story.exchanges.has(exchange) and exchange.meant.has(word)
-
-  spec dead = conversation.keyboard.dead
-  claim dead.is_empty()
-    or any typed in conversation.keyboard.rescues { is_rescue(typed, word, dead) }
-}
-
-// However badly it has gone so far, the next word can still be typed and sent as meant. If a word
-// is on offer, it's that one.
-pub proof fn never_stuck(conversation: Conversation, word: Spelling) {
-  require conversation.next_word() == word and not conversation.keyboard.dead.is_empty()
-
-  spec rescue = conversation.keyboard.rescues[conversation.place()]
-  claim conversation.allows(:send(rescue))
-  claim shortlist(rescue, conversation.history, dictionary.words)[0].word == word
-
-  autocorrect.outright_win_is_chosen(rescue, word, conversation.history, dictionary.words)
-}
-
-// Before any key has died there are no rescues, but a built-in word can be typed as it is.
-pub proof fn never_stuck_on_whole_keyboard(conversation: Conversation, word: Spelling) {
-  require conversation.next_word() == word and conversation.keyboard.dead.is_empty()
-  require dictionary.words.has(word) and not word.is_empty()
-  claim conversation.allows(:send(word))
-  claim shortlist(word, conversation.history, dictionary.words)[0].word == word
-
-  autocorrect.exact_word_is_kept(word, conversation.history, dictionary.words)
-}
-
-fn Conversation.read(self, typed: Spelling) -> Reading {
-  Reading {
-    meant: @keyboard.needed[@place()],
-    typed,
-    ranking: shortlist(typed, @history, dictionary.words),
-  }
-}
-
-fn Conversation.send(edit self, typed: Spelling, can_wear: Bool) {
-  reading = @read(typed)
-  (@peeks, @hint) = ([], none)
-  @history.insert(0, reading.correction())
-  if @offer() is some(place) {
-    @follow_up(place, reading, can_wear)
-  } else {
-    @originals.push(reading)
-    @settled = next_wrong(@originals, @settled)
-  }
-
-  @spread_crack()
-}
-
-// The last miss at a word wears out a key, if there's anything left to type.
-fn Conversation.follow_up(edit self, place: Size, reading: Reading, can_wear: Bool) {
-  proved require @offer() == place and reading.meant == @originals[place].meant
-  proved require @peeks.is_empty() and @hint is none
-  spec tries = old @tries_used() + 1
-  spec made = old @follow_ups.size
-  claim identical(self, Conversation {
-    ..old self,
-    keyboard: @keyboard,
-    follow_ups: @follow_ups,
-    settled: @settled,
-  })
-
-  claim @settled
-    == if reading.is_right() or tries == 3 { next_wrong(@originals, place + 1) } else { place }
-  claim @follow_ups
-    == old @follow_ups
-      + [SentWord { place, stars: tries, reading, worn_out: @follow_ups[made].worn_out }]
-  claim @keyboard.dead == old @keyboard.dead + @follow_ups[made..].filter_map(past => past.worn_out)
-  claim if can_wear and tries == 3 and not reading.is_right() and @settled < @keyboard.needed.size {
-    (old @keyboard).is_next_to_wear(@follow_ups[made].worn_out, @pressed_for(place))
-  } else {
-    @follow_ups[made].worn_out is none
-  }
-
-  stars = @tries_used() + 1
-  if reading.is_right() or stars == max_tries { @settled = next_wrong(@originals, place + 1) }
-  is_last_miss = stars == max_tries and not reading.is_right()
-  worn_out = if can_wear and is_last_miss and @settled < @keyboard.needed.size {
-    @keyboard.wear_out(keystrokes(@follow_ups, place) + reading.typed)
-  } else {
-    none
-  }
-
-  @follow_ups.push(SentWord { place, stars, reading, worn_out })
-}
-
-fn Conversation.leave(edit self) {
-  @settled = next_wrong(@originals, @settled + 1)
-  (@peeks, @hint) = ([], none)
-  @spread_crack()
-}
-
-// The keys that were pressed in the tries so far at the word at `place`.
-fn keystrokes(follow_ups: [SentWord], place: Size) -> List<Key> {
-  claim every used in result {
-    any past in follow_ups { past.place == place and past.reading.typed.has(used) }
-  }
-
-  follow_ups.filter(past => past.place == place).flat_map(past => past.reading.typed)
-}
-
-// The place of the first wrong word from `start` on, or the end if there's none.
-fn next_wrong(originals: [Reading], start: Size) -> Size {
-  claim min(start, originals.size) <= result <= originals.size
-  claim result == originals.size or not originals[result].is_right()
-  claim every place in start..result { originals[place].is_right() }
-
-  for place in start..originals.size {
-    if not originals[place].is_right() { return place }
-  }
-
-  originals.size
-}
-
-// Keys die as each message begins. The more that it needs a letter, the likelier that is to go.
-fn Conversation.spread_crack(edit self) {
-  proved require @hint is none  // A hint might use a key that's about to die.
-  claim identical(self, Conversation {
-    ..old self,
-    keyboard: @keyboard,
-    casualties: @casualties,
-    luck: @luck,
-  })
-
-  claim @keyboard.dead
-    == old @keyboard.dead + @casualties[old @casualties.size..].flat_map(lost => lost)
-  claim if @offer() is not none { @casualties == old @casualties }
-
-  index = @story.exchange_at(@originals.size) else return
-  if @story.start_of(index) != @originals.size or @offer() is not none { return }
-  exchange = @story.exchanges[index]
-  var victims = exchange.meant.flat_map(word => word)
-  @luck.shuffle(edit victims)
-  already_dead = @keyboard.dead.size
-  @keyboard.crack(victims, exchange.deaths)
-  @casualties.push(@keyboard.dead[already_dead..])
 }

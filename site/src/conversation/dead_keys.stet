@@ -1,0 +1,35 @@
+// The keys that die as each message begins. `keyboard` decides which of them can be spared.
+part of conversation
+
+// Keys die as each message begins. The more that it needs a letter, the likelier that is to go.
+fn Conversation.spread_crack(edit self) {
+  proved require @hint is none  // A hint might use a key that's about to die.
+  claim identical(self, Conversation {
+    ..old self,
+    keyboard: @keyboard,
+    casualties: @casualties,
+    luck: @luck,
+  })
+
+  claim @keyboard.dead
+    == old @keyboard.dead + @casualties[old @casualties.size..].flat_map(lost => lost)
+  claim if @offer() is not none { @casualties == old @casualties }
+
+  index = @story.exchange_at(@originals.size) else return
+  if @story.start_of(index) != @originals.size or @offer() is not none { return }
+  exchange = @story.exchanges[index]
+  var victims = exchange.meant.flat_map(word => word)
+  @luck.shuffle(edit victims)
+  already_dead = @keyboard.dead.size
+  @keyboard.crack(victims, exchange.deaths)
+  @casualties.push(@keyboard.dead[already_dead..])
+}
+
+// While any key is dead, every word of every message has a misspelling that wins outright.
+pub proof fn apology_is_protected(conversation: Conversation, exchange: Exchange, word: Spelling) {
+  require conversation.story.exchanges.has(exchange) and exchange.meant.has(word)
+
+  spec dead = conversation.keyboard.dead
+  claim dead.is_empty()
+    or any typed in conversation.keyboard.rescues { is_rescue(typed, word, dead) }
+}
