@@ -47,6 +47,9 @@ pub type Conversation {
   // These two are about the next word, and start over when it's sent or left.
   pub readonly peeks: List<Reading> = [],
   pub readonly hint: Spelling? = none,
+  // How many times a word has been sent or left. No rule reads this: it's for the thread, which
+  // scrolls to its end whenever it changes.
+  pub readonly turns: Int = 0,
   luck: random.Rng,
 }
   // The words that the keyboard protects are the story's, in order.
@@ -110,15 +113,12 @@ pub fn Conversation.new(story: Story, seed: Int) -> Conversation {
     luck: random.new(seed),
   }
 
-  conversation.spread_crack()
+  if conversation.opening() is some(exchange) { conversation.spread_crack(exchange) }
   conversation
 }
 
 // The place in the apology of the word that you're trying to say.
 fn Conversation.place(self) -> Size { @offer() else @originals.size }
-
-// A number that goes up just when a word is sent or left.
-pub fn Conversation.headway(self) -> Int { @originals.size + @follow_ups.size + @settled }
 
 // The word that you're trying to say, or none once the apology is over.
 pub fn Conversation.next_word(self) -> Spelling? {
@@ -248,12 +248,8 @@ pub fn Conversation.play(edit self, move: Move, can_wear: Bool = true) {
       + @casualties[old @casualties.size..].flat_map(lost => lost)
   claim if @offer() is not none { @casualties == old @casualties }
 
-  // Every word that's sent or left makes headway, and nothing else does.
-  claim if is_allowed and move is :send(_) | :leave {
-    @headway() > old @headway()
-  } else {
-    @headway() == old @headway()
-  }
+  // Every word that's sent or left is a turn, and nothing else is.
+  claim @turns == old @turns + (if is_allowed and move is :send(_) | :leave { 1 } else { 0 })
 
   // You get the help that you pay for, and sending or leaving is free.
   claim if is_allowed {
@@ -273,17 +269,27 @@ pub fn Conversation.play(edit self, move: Move, can_wear: Bool = true) {
 
   if not @allows(move) { return }
   match move {
-    :send(typed) => @send(typed, can_wear)
-    :peek(typed) => {
-      @battery -= peek_drain
-      @peeks.push(@read(typed))
+    :send(typed) => {
+      reading = @read(typed)
+      is_costly_miss = can_wear and @is_key_at_stake() and not reading.is_right()
+      @send(reading)
+      if is_costly_miss { @wear_out_key() }
+      @end_turn()
     }
-    :hint => {
-      @battery -= hint_drain
-      @hint = @keyboard.rescues.get(@place())
+    :leave => {
+      @leave()
+      @end_turn()
     }
-    :leave => @leave()
+    :peek(typed) => @buy_peek(typed)
+    :hint => @buy_hint()
   }
+}
+
+fn Conversation.end_turn(edit self) {
+  proved require @hint is none
+
+  @turns += 1
+  if @opening() is some(exchange) { @spread_crack(exchange) }
 }
 
 // Plays a move as it went before there were follow-ups, when every wrong word was left.

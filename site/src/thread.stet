@@ -20,7 +20,7 @@ pub view Thread() {
     }
   }
 
-  <div class="thread" role="log" aria-label="Messages" tabindex="0" follow={game.chat.headway()}>
+  <div class="thread" role="log" aria-label="Messages" tabindex="0" follow={game.chat.turns}>
     <ol>
       for at, bubble in @bubbles[..min(@shown, @bubbles.size)] key at {
         match bubble {

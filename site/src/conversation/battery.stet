@@ -12,6 +12,20 @@ pub fn Conversation.peek_at(self, typed: Spelling) -> Reading? {
   @peeks.first_where(peek => peek.typed == typed)
 }
 
+fn Conversation.buy_peek(edit self, typed: Spelling) {
+  proved require @allows(:peek(typed))
+
+  @battery -= peek_drain
+  @peeks.push(@read(typed))
+}
+
+fn Conversation.buy_hint(edit self) {
+  proved require @allows(:hint)
+
+  @battery -= hint_drain
+  @hint = @keyboard.rescues.get(@place())
+}
+
 // A peek shows the very ranking that `play` then sends.
 pub proof fn peek_tells_the_truth(conversation: Conversation, typed: Spelling) {
   claim if conversation.peek_at(typed) is some(peek) {

@@ -1,8 +1,18 @@
 // The keys that die as each message begins. `keyboard` decides which of them can be spared.
 part of conversation
 
-// Keys die as each message begins. The more that it needs a letter, the likelier that is to go.
-fn Conversation.spread_crack(edit self) {
+// The exchange whose message is about to begin, if one is. None is in the middle of a message, or
+// while a word of the last one is on offer.
+fn Conversation.opening(self) -> Exchange? {
+  claim if result is not none { @offer() is none }
+
+  index = try @story.exchange_at(@originals.size)
+  if @story.start_of(index) != @originals.size or @offer() is not none { return none }
+  @story.exchanges[index]
+}
+
+// Draws the keys that die. The more that the message needs a letter, the likelier that is to go.
+fn Conversation.spread_crack(edit self, exchange: Exchange) {
   proved require @hint is none  // A hint might use a key that's about to die.
   claim identical(self, Conversation {
     ..old self,
@@ -13,11 +23,7 @@ fn Conversation.spread_crack(edit self) {
 
   claim @keyboard.dead
     == old @keyboard.dead + @casualties[old @casualties.size..].flat_map(lost => lost)
-  claim if @offer() is not none { @casualties == old @casualties }
 
-  index = @story.exchange_at(@originals.size) else return
-  if @story.start_of(index) != @originals.size or @offer() is not none { return }
-  exchange = @story.exchanges[index]
   var victims = exchange.meant.flat_map(word => word)
   @luck.shuffle(edit victims)
   already_dead = @keyboard.dead.size

@@ -31,47 +31,23 @@ pub fn Conversation.tries_used(self) -> Size {
   if @follow_ups.last() is some(latest) and latest.place == @settled { latest.stars } else { 0 }
 }
 
-// The last miss at a word wears out a key, if there's anything left to type.
-fn Conversation.follow_up(edit self, place: Size, reading: Reading, can_wear: Bool) {
+fn Conversation.follow_up(edit self, place: Size, reading: Reading) {
   proved require @offer() == place and reading.meant == @originals[place].meant
   proved require @peeks.is_empty() and @hint is none
   spec tries = old @tries_used() + 1
-  spec made = old @follow_ups.size
-  claim identical(self, Conversation {
-    ..old self,
-    keyboard: @keyboard,
-    follow_ups: @follow_ups,
-    settled: @settled,
-  })
-
+  claim identical(self, Conversation { ..old self, follow_ups: @follow_ups, settled: @settled })
   claim @settled
     == if reading.is_right() or tries == 3 { next_wrong(@originals, place + 1) } else { place }
-  claim @follow_ups
-    == old @follow_ups
-      + [SentWord { place, stars: tries, reading, worn_out: @follow_ups[made].worn_out }]
-  claim @keyboard.dead == old @keyboard.dead + @follow_ups[made..].filter_map(past => past.worn_out)
-  claim if can_wear and tries == 3 and not reading.is_right() and @settled < @keyboard.needed.size {
-    (old @keyboard).is_next_to_wear(@follow_ups[made].worn_out, @pressed_for(place))
-  } else {
-    @follow_ups[made].worn_out is none
-  }
+  claim @follow_ups == old @follow_ups + [SentWord { place, stars: tries, reading, worn_out: none }]
 
   stars = @tries_used() + 1
   if reading.is_right() or stars == max_tries { @settled = next_wrong(@originals, place + 1) }
-  is_last_miss = stars == max_tries and not reading.is_right()
-  worn_out = if can_wear and is_last_miss and @settled < @keyboard.needed.size {
-    @keyboard.wear_out(keystrokes(@follow_ups, place) + reading.typed)
-  } else {
-    none
-  }
-
-  @follow_ups.push(SentWord { place, stars, reading, worn_out })
+  @follow_ups.push(SentWord { place, stars, reading })
 }
 
 fn Conversation.leave(edit self) {
   @settled = next_wrong(@originals, @settled + 1)
   (@peeks, @hint) = ([], none)
-  @spread_crack()
 }
 
 // The place of the first wrong word from `start` on, or the end if there's none.

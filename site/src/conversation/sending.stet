@@ -9,18 +9,17 @@ fn Conversation.read(self, typed: Spelling) -> Reading {
   }
 }
 
-fn Conversation.send(edit self, typed: Spelling, can_wear: Bool) {
-  reading = @read(typed)
+fn Conversation.send(edit self, reading: Reading) {
+  proved require reading.meant == @next_word()
+
   (@peeks, @hint) = ([], none)
   @history.insert(0, reading.correction())
   if @offer() is some(place) {
-    @follow_up(place, reading, can_wear)
+    @follow_up(place, reading)
   } else {
     @originals.push(reading)
     @settled = next_wrong(@originals, @settled)
   }
-
-  @spread_crack()
 }
 
 // Every word that has gone out, in order, so each message is followed by its follow-ups.

@@ -1,10 +1,34 @@
 // Worn-out keys. If the last try at a word is wrong too, it can cost you a key that you pressed.
 part of conversation
 
-// Whether this is the last try at the word on offer, and the conversation will go on after it.
+// Whether a miss now can cost a key: it's the last try at the word on offer, and the conversation
+// will go on after it. Both `play` and the composer's warning go by this.
 pub fn Conversation.is_key_at_stake(self) -> Bool {
   place = @offer() else return false
   @tries_used() == max_tries - 1 and next_wrong(@originals, place + 1) < @keyboard.needed.size
+}
+
+// Wears out a key for the miss that has just been sent, if one can be spared.
+fn Conversation.wear_out_key(edit self) {
+  proved require @follow_ups.last() is some(miss)
+    and miss.stars == 3
+    and not miss.reading.is_right()
+    and miss.worn_out is none
+  proved require @hint is none  // A hint might use the key.
+  spec last = old @follow_ups.size - 1
+  claim identical(self, Conversation { ..old self, keyboard: @keyboard, follow_ups: @follow_ups })
+  claim @follow_ups
+    == old @follow_ups[..last]
+      + [SentWord { ..old @follow_ups[last], worn_out: @follow_ups[last].worn_out }]
+  claim @keyboard.dead == old @keyboard.dead + @follow_ups[last..].filter_map(past => past.worn_out)
+  claim (old @keyboard).is_next_to_wear(
+    @follow_ups[last].worn_out,
+    @pressed_for(@follow_ups[last].place),
+  )
+
+  latest = @follow_ups.size - 1
+  pressed = keystrokes(@follow_ups, @follow_ups[latest].place)
+  @follow_ups[latest].worn_out = @keyboard.wear_out(pressed)
 }
 
 // The keys that were pressed in the tries so far at the word at `place`.
