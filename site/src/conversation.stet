@@ -1,4 +1,5 @@
 // One attempt at an apology, played a word at a time.
+import json { Json }
 import random
 
 import ./autocorrect { Candidate, is_outright_win, shortlist }
@@ -13,6 +14,7 @@ part conversation/follow_ups
 part conversation/dead_keys
 part conversation/wear
 part conversation/battery
+part conversation/versions
 
 // A peek shows what some keystrokes would become, and a hint gives away a winning misspelling.
 // While a wrong word is on offer, what you send is a follow-up to it, unless you leave it.
@@ -157,121 +159,13 @@ pub fn Conversation.allows(self, move: Move) -> Bool {
   }
 }
 
-// `can_wear` is false for a move that was made before keys wore out.
-pub fn Conversation.play(edit self, move: Move, can_wear: Bool = true) {
-  spec is_allowed = old @allows(move)
-  claim is_allowed or identical(self, old self)
-
-  // The apology stays the same, and no dead key comes back to life.
-  claim @story == old @story
-  claim every victim in old @keyboard.dead { @keyboard.dead.has(victim) }
-
-  // Nothing is ever unsent.
-  claim @originals.size >= old @originals.size
-    and @originals[..old @originals.size] == old @originals
-  claim @follow_ups.size >= old @follow_ups.size
-    and @follow_ups[..old @follow_ups.size] == old @follow_ups
-
-  // The correction goes out whether or not it's right, and depends only on the keystrokes and
-  // the history. It's a follow-up just if a word was on offer. No other move sends a word or
-  // changes the history.
-  spec offered = old @offer()
-  claim match move {
-    :send(typed) if is_allowed => {
-      reading = if offered is none { @originals.last() } else { @follow_ups.last()?.reading }
-      @originals.size == old @originals.size + (if offered is none { 1 } else { 0 })
-        and @follow_ups.size == old @follow_ups.size + (if offered is none { 0 } else { 1 })
-        and reading is some(went)
-        and went.meant == old @next_word()
-        and went.typed == typed
-        and went.ranking == shortlist(typed, old @history, dictionary.words)
-        and went.correction() == went.ranking[0].word
-        and @history == [went.correction()] + old @history
-    }
-    else =>
-      @originals == old @originals and @follow_ups == old @follow_ups and @history == old @history
-  }
-
-  // Nobody who finds a winning typo has a wrong word sent for them.
-  claim if move is :send(typed) and is_allowed and old @next_word() is some(meant) {
-    if is_outright_win(typed, meant, dictionary.words) { @history[0] == meant }
-  }
-
-  // A follow-up is for the word on offer, and has one more star than the last try at it.
-  claim if move is :send(_) and is_allowed and offered is some(place) {
-    @follow_ups[old @follow_ups.size].place == place
-      and @follow_ups[old @follow_ups.size].stars == old @tries_used() + 1
-  }
-
-  // A word stays on offer until it's left, put right or tried a third time. It never comes back,
-  // and no other wrong word is passed over.
-  claim @settled >= old @settled
-  claim if offered is some(place) {
-    is_done = is_allowed and match move {
-      :send(_) => old @tries_used() == 2 or @history[0] == old @next_word()
-      :leave => true
-      else => false
-    }
-
-    if is_done { @settled > place } else { @offer() == place }
-  }
-
-  claim every place in old @settled..@settled { place == offered or @originals[place].is_right() }
-
-  // A wrong third follow-up wears out the key that its three tries have worn most, of those that
-  // can be spared, unless it ends the conversation. No other move wears one out.
-  claim if @follow_ups.get(old @follow_ups.size) is some(latest) {
-    if can_wear
-        and latest.stars == 3
-        and not latest.reading.is_right()
-        and @next_word() is not none {
-      (old @keyboard).is_next_to_wear(latest.worn_out, @pressed_for(latest.place))
-    } else {
-      latest.worn_out is none
-    }
-  }
-
-  // A key is said to be at stake before every third try that doesn't end the conversation, and
-  // before no other word. You never lose one without that warning.
-  claim if move is :send(_) and is_allowed {
-    old @is_key_at_stake()
-      == (offered is not none and old @tries_used() == 2 and @next_word() is not none)
-  }
-
-  claim if @follow_ups.get(old @follow_ups.size)?.worn_out is not none { old @is_key_at_stake() }
-
-  // A worn-out key dies at once. The only others to die are listed with the message that's
-  // beginning, so none does while a word is on offer.
-  claim @keyboard.dead
-    == old @keyboard.dead
-      + @follow_ups[old @follow_ups.size..].filter_map(past => past.worn_out)
-      + @casualties[old @casualties.size..].flat_map(lost => lost)
-  claim if @offer() is not none { @casualties == old @casualties }
-
-  // Every word that's sent or left is a turn, and nothing else is.
-  claim @turns == old @turns + (if is_allowed and move is :send(_) | :leave { 1 } else { 0 })
-
-  // You get the help that you pay for, and sending or leaving is free.
-  claim if is_allowed {
-    match move {
-      :send(_) | :leave => @battery == old @battery and @peeks.is_empty() and @hint is none
-      :peek(typed) => @battery == old @battery - peek_drain and @peek_at(typed) is not none
-      :hint => @battery == old @battery - hint_drain and @hint is not none
-    }
-  }
-
-  // Asking for help never costs you a key, or any help that you've already paid for.
-  claim if move is :peek(_) | :hint {
-    @keyboard.dead == old @keyboard.dead
-      and (old @hint is none or @hint == old @hint)
-      and every peek in old @peeks { @peek_at(peek.typed) is not none }
-  }
-
+// Makes a move, unless it isn't allowed. Each part ends with its own claims about what that does.
+pub fn Conversation.play(edit self, move: Move) {
   if not @allows(move) { return }
   match move {
     :send(typed) => {
       reading = @read(typed)
-      is_costly_miss = can_wear and @is_key_at_stake() and not reading.is_right()
+      is_costly_miss = @is_key_at_stake() and not reading.is_right()
       @send(reading)
       if is_costly_miss { @wear_out_key() }
       @end_turn()
@@ -292,11 +186,21 @@ fn Conversation.end_turn(edit self) {
   if @opening() is some(exchange) { @spread_crack(exchange) }
 }
 
-// Plays a move as it went before there were follow-ups, when every wrong word was left.
-pub fn Conversation.play_and_leave(edit self, move: Move) {
-  claim @story == old @story and @offer() is none
-  claim if old @offer() is none { @follow_ups == old @follow_ups }
+// A claim can't call a function that edits, so this is `play` for the proofs.
+fn Conversation.played(self, move: Move) -> Conversation {
+  var after = copy self
+  after.play(move)
+  after
+}
 
-  @play(move, can_wear: false)
-  while @offer() is not none { @play(:leave) }
+pub proof fn move_stays_in_bounds(before: Conversation, move: Move, after: Conversation) {
+  require is_step(before, move, after)
+
+  // A move that's refused changes nothing, and none changes the apology.
+  claim before.allows(move) or identical(after, before)
+  claim after.story == before.story
+
+  // Every word that's sent or left is a turn, and nothing else is.
+  claim after.turns
+    == before.turns + (if before.allows(move) and move is :send(_) | :leave { 1 } else { 0 })
 }

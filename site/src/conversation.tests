@@ -1,5 +1,5 @@
 import ./keys { Key, sentence, spell, spell_words, written }
-import ./playing { bad_start, first_ten, play_out, the_goat, with_sam, working_keys }
+import ./playing { bad_start, first_ten, play_out, play_with, the_goat, with_sam, working_keys }
 import ./stories { Contact, Exchange, story_of }
 
 // Sends the winning misspelling that the keyboard holds for the next word.
@@ -150,7 +150,7 @@ expect sentence(with_sam("{bad_start} xorry kalw").history[..3]) == "kale sorry 
 test "whatever you've sent, the word on offer can be put right, and the same keys die till one wears out" {
   set_time_limit(120s)
   (story, seed) = (story_of(each(Contact.all)), each(2, 7))
-  can_wear = each(false, true)
+  has_wear = each(false, true)
   var perfect = Conversation(story, seed), luck = random.new(seed)
   var conversation = copy perfect
   while perfect.next_word() is not none { send_rescue(edit perfect) }
@@ -165,7 +165,7 @@ test "whatever you've sent, the word on offer can be put right, and the same key
     match luck.below(6) {
       0 => send_rescue(edit conversation)
       1 => conversation.play(:leave)
-      else => conversation.play(:send([working[luck.below(working.size)]]), can_wear: can_wear)
+      else => play_with(edit conversation, :send([working[luck.below(working.size)]]), has_wear)
     }
 
     if conversation.follow_ups.all(past => past.worn_out is none) {
@@ -174,8 +174,8 @@ test "whatever you've sent, the word on offer can be put right, and the same key
   }
 
   expect conversation.follow_ups.size > 10
-  expect conversation.follow_ups.any(past => past.worn_out is not none) == can_wear
-  if not can_wear { expect conversation.casualties == perfect.casualties }
+  expect conversation.follow_ups.any(past => past.worn_out is not none) == has_wear
+  if not has_wear { expect conversation.casualties == perfect.casualties }
 }
 
 // The keys that wore out, and then those that died before each message.

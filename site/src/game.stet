@@ -1,9 +1,9 @@
 // The page's state.
 import storage
 
-import ./conversation { Conversation, Move, Reading, SentWord }
+import ./conversation { Attempt, Conversation, Move, Reading, SentWord }
 import ./keys { Key, Spelling }
-import ./progress { Attempt, Progress }
+import ./progress { Progress }
 import ./stories { Contact }
 import ./temper
 
@@ -86,7 +86,7 @@ fn play(move: Move) {
     true
   })
 
-  if is_recorded { @attempt.current_moves.push(move) } else { show_saved() }
+  if is_recorded { @attempt = shown.followed_by(move) } else { show_saved() }
 }
 
 pub fn open(recipient: Contact) {

@@ -1,7 +1,7 @@
 // Helpers for tests that play a conversation, on the page or off it.
 import test_tabs { BrowserTab, css, open_blank_tab, wait }
 
-import ./conversation { Conversation }
+import ./conversation { Conversation, Move }
 import ./keys { Key, spell }
 import ./stories { story_of }
 
@@ -41,6 +41,11 @@ pub fn play_out(edit conversation: Conversation, typing: Str) {
   for word in typing.words() {
     conversation.play(if word == "-" { :leave } else { :send(spell(word)) })
   }
+}
+
+// Without wear, a conversation goes as it does in a save from before keys wore out.
+pub fn play_with(edit conversation: Conversation, move: Move, has_wear: Bool) {
+  if has_wear { conversation.play(move) } else { conversation.play_without_wear(move) }
 }
 
 // Sam's first try. On this phone, E, S and I die first, then U, and then B.

@@ -1,4 +1,4 @@
-import ./keys { spell, spell_words }
+import ./keys { sentence, spell, spell_words }
 import ./playing { bad_start, first_fourteen, first_ten, good_rest, play_out, with_sam }
 import ./stories { Exchange, Story }
 
@@ -8,7 +8,7 @@ fn apology(mistakes: Str) -> Conversation {
   var conversation = Conversation(Story { scene: "", history: [], exchanges: [exchange] }, 1)
   var words = spell_words(mistakes)
   words.grow_by(15 - words.size, spell("sorry"))
-  for word in words { conversation.play_and_leave(:send(word)) }
+  play_out(edit conversation, sentence(words) + " -".repeat(15))
   conversation
 }
 

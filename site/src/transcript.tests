@@ -1,4 +1,6 @@
-import ./playing { bad_start, first_five, flawless, hopeless, the_goat, with_sam, working_keys }
+import ./playing {
+  bad_start, first_five, flawless, hopeless, play_with, the_goat, with_sam, working_keys,
+}
 import ./stories { story_of }
 
 fn text_after(typing: Str) -> Text { as_text(:sam, with_sam(typing)) }
@@ -129,10 +131,10 @@ test "a move only adds to the thread, and nobody gives the same answer twice run
 
   // No first try's draw kills Z, so without wear this sends one wrong word as often as it can be
   // sent. With wear, it moves on to another key whenever one goes.
-  can_wear = each(false, true)
+  has_wear = each(false, true)
   while conversation.next_word() is not none {
     working = working_keys(conversation, among: keys.spell("zxcvbnmlkjhgfdsaqwertyuiop"))
-    conversation.play(:send([working[0]]), can_wear: can_wear)
+    play_with(edit conversation, :send([working[0]]), has_wear)
     if conversation.tries_used() == 0 {
       longer = bubbles(contact, conversation)
       expect longer[..thread.size] == thread

@@ -31,6 +31,21 @@ fn Conversation.spread_crack(edit self, exchange: Exchange) {
   @casualties.push(@keyboard.dead[already_dead..])
 }
 
+pub proof fn every_death_is_listed(before: Conversation, move: Move, after: Conversation) {
+  require is_step(before, move, after)
+
+  // No dead key comes back to life.
+  claim every victim in before.keyboard.dead { after.keyboard.dead.has(victim) }
+
+  // A worn-out key dies at once. The only others to die are listed with the message that's
+  // beginning, so none does while a word is on offer.
+  claim after.keyboard.dead
+    == before.keyboard.dead
+      + after.follow_ups[before.follow_ups.size..].filter_map(past => past.worn_out)
+      + after.casualties[before.casualties.size..].flat_map(lost => lost)
+  claim if after.offer() is not none { after.casualties == before.casualties }
+}
+
 // While any key is dead, every word of every message has a misspelling that wins outright.
 pub proof fn apology_is_protected(conversation: Conversation, exchange: Exchange, word: Spelling) {
   require conversation.story.exchanges.has(exchange) and exchange.meant.has(word)

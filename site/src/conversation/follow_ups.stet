@@ -72,3 +72,36 @@ pub fn Conversation.hindsight(self, word: SentWord) -> Spelling? {
   if word.reading.is_right() or word.place >= @settled { return none }
   @keyboard.rescue_for(word.reading.meant)
 }
+
+pub proof fn wrong_words_are_offered_in_order(
+  before: Conversation,
+  move: Move,
+  after: Conversation,
+) {
+  require is_step(before, move, after)
+
+  spec offered = before.offer()
+
+  // A follow-up is for the word on offer, and has one more star than the last try at it.
+  claim if move is :send(_) and before.allows(move) and offered is some(place) {
+    after.follow_ups[before.follow_ups.size].place == place
+      and after.follow_ups[before.follow_ups.size].stars == before.tries_used() + 1
+  }
+
+  // A word stays on offer until it's left, put right or tried a third time.
+  claim if offered is some(place) {
+    is_done = before.allows(move) and match move {
+      :send(_) => before.tries_used() == 2 or after.history[0] == before.next_word()
+      :leave => true
+      else => false
+    }
+
+    if is_done { after.settled > place } else { after.offer() == place }
+  }
+
+  // It never comes back, and no other wrong word is passed over.
+  claim after.settled >= before.settled
+  claim every place in before.settled..after.settled {
+    place == offered or after.originals[place].is_right()
+  }
+}

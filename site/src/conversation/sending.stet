@@ -36,6 +36,44 @@ pub fn Conversation.outbox(self) -> List<SentWord> {
   words
 }
 
+pub proof fn nothing_is_unsent(before: Conversation, move: Move, after: Conversation) {
+  require is_step(before, move, after)
+  claim after.originals.size >= before.originals.size
+    and after.originals[..before.originals.size] == before.originals
+  claim after.follow_ups.size >= before.follow_ups.size
+    and after.follow_ups[..before.follow_ups.size] == before.follow_ups
+}
+
+pub proof fn correction_goes_out(before: Conversation, move: Move, after: Conversation) {
+  require is_step(before, move, after)
+
+  // The correction goes out whether or not it's right, and depends only on the keystrokes and
+  // the history. It's a follow-up just if a word was on offer. No other move sends a word or
+  // changes the history.
+  spec is_original = before.offer() is none
+  claim match move {
+    :send(typed) if before.allows(move) => {
+      reading = if is_original { after.originals.last() } else { after.follow_ups.last()?.reading }
+      after.originals.size == before.originals.size + (if is_original { 1 } else { 0 })
+        and after.follow_ups.size == before.follow_ups.size + (if is_original { 0 } else { 1 })
+        and reading is some(went)
+        and went.meant == before.next_word()
+        and went.typed == typed
+        and went.ranking == shortlist(typed, before.history, dictionary.words)
+        and went.correction() == went.ranking[0].word
+        and after.history == [went.correction()] + before.history
+    }
+    else => after.originals == before.originals
+      and after.follow_ups == before.follow_ups
+      and after.history == before.history
+  }
+
+  // Nobody who finds a winning typo has a wrong word sent for them.
+  claim if move is :send(typed) and before.allows(move) and before.next_word() is some(meant) {
+    if is_outright_win(typed, meant, dictionary.words) { after.history[0] == meant }
+  }
+}
+
 // However badly it has gone so far, the next word can still be typed and sent as meant. If a word
 // is on offer, it's that one.
 pub proof fn never_stuck(conversation: Conversation, word: Spelling) {

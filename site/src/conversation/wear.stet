@@ -44,3 +44,30 @@ fn keystrokes(follow_ups: [SentWord], place: Size) -> List<Key> {
 spec fn Conversation.pressed_for(self, place: Size) -> [Key] {
   @follow_ups.filter(past => past.place == place).flat_map(past => past.reading.typed)
 }
+
+// A wrong third follow-up wears out the key that its three tries have worn most, of those that can
+// be spared, unless it ends the conversation. No other move wears one out.
+pub proof fn last_miss_wears_out_key(before: Conversation, move: Move) {
+  spec after = before.played(move)
+  claim if after.follow_ups.get(before.follow_ups.size) is some(latest) {
+    if latest.stars == 3 and not latest.reading.is_right() and after.next_word() is not none {
+      before.keyboard.is_next_to_wear(latest.worn_out, after.pressed_for(latest.place))
+    } else {
+      latest.worn_out is none
+    }
+  }
+}
+
+// A key is said to be at stake before every third try that doesn't end the conversation, and before
+// no other word. You never lose one without that warning.
+pub proof fn wear_is_warned_of(before: Conversation, move: Move, after: Conversation) {
+  require is_step(before, move, after)
+  claim if move is :send(_) and before.allows(move) {
+    before.is_key_at_stake()
+      == (before.offer() is not none and before.tries_used() == 2 and after.next_word() is not none)
+  }
+
+  claim if after.follow_ups.get(before.follow_ups.size)?.worn_out is not none {
+    before.is_key_at_stake()
+  }
+}

@@ -1,0 +1,96 @@
+// The three versions of the rules. Corrections always come out the same, so a conversation is saved
+// as just its seed and its moves, and each move is replayed by the rules that it was made under.
+// Otherwise the same keystrokes would now be taken for a follow-up, or cost a key.
+part of conversation
+
+// Everyone's first try is on the same phone, so that friends can compare.
+const first_seed = 2
+
+// One conversation can span all three versions, in this order.
+pub data Attempt {
+  seed: u32 = first_seed,
+  // At first, a wrong word couldn't be followed up.
+  moves_without_follow_ups: List<Move> = [],
+  // Then it could, but no key wore out.
+  moves_without_wear: List<Move> = [],
+  // Then a last miss could wear one out. These are the rules of `play`.
+  moves_with_wear: List<Move> = [],
+}
+
+// These are the names in people's browsers, so they can never change.
+pub Attempt is Json {
+  moves_without_follow_ups as "moves"
+  moves_without_wear as "later_moves"
+  moves_with_wear as "current_moves"
+}
+
+pub fn Attempt.new(seed: u32) -> Attempt {
+  claim result.seed == seed and result.moves_without_follow_ups.is_empty()
+  claim result.moves_without_wear.is_empty() and result.moves_with_wear.is_empty()
+
+  Attempt { seed }
+}
+
+// The same attempt, with one more move that was made by today's rules.
+pub fn Attempt.followed_by(take self, move: Move) -> Attempt {
+  claim result.seed == @seed
+    and result.moves_without_follow_ups == @moves_without_follow_ups
+    and result.moves_without_wear == @moves_without_wear
+    and result.moves_with_wear == @moves_with_wear + [move]
+
+  Attempt { ..self, moves_with_wear: @moves_with_wear + [move] }
+}
+
+pub fn Attempt.replay(self, story: Story) -> Conversation {
+  claim result.story == story
+
+  // No move from before follow-ups is taken for one, or leaves a word on offer.
+  claim if @moves_without_wear.is_empty() and @moves_with_wear.is_empty() {
+    result.follow_ups.is_empty() and result.offer() is none
+  }
+
+  // No move from before keys wore out costs you one.
+  claim if @moves_with_wear.is_empty() {
+    every past in result.follow_ups { past.worn_out is none }
+  }
+
+  var conversation = Conversation(story, @seed)
+  for move in @moves_without_follow_ups { conversation.play_without_follow_ups(move) }
+  for move in @moves_without_wear { conversation.play_without_wear(move) }
+  for move in @moves_with_wear { conversation.play(move) }
+
+  conversation
+}
+
+// It's as if every wrong word was left as soon as it was offered.
+fn Conversation.play_without_follow_ups(edit self, move: Move) {
+  claim @story == old @story and @offer() is none
+  claim if old @offer() is none { @follow_ups == old @follow_ups }
+
+  @play_without_wear(move)
+  while @offer() is not none { @play(:leave) }
+}
+
+// A word is sent as in `play`, but for the step that wears out a key.
+pub fn Conversation.play_without_wear(edit self, move: Move) {
+  claim @follow_ups.get(old @follow_ups.size)?.worn_out is none
+
+  if move is :send(typed) and @allows(move) {
+    @send(@read(typed))
+    @end_turn()
+  } else {
+    @play(move)
+  }
+}
+
+fn Conversation.played_without_wear(self, move: Move) -> Conversation {
+  var after = copy self
+  after.play_without_wear(move)
+  after
+}
+
+// Whether `move` takes a conversation from `before` to `after`. Every version's moves are made of
+// such steps, so what the other parts prove of a step holds in an old save too.
+spec fn is_step(before: Conversation, move: Move, after: Conversation) -> Bool {
+  identical(after, before.played(move)) or identical(after, before.played_without_wear(move))
+}
