@@ -186,15 +186,8 @@ fn Conversation.end_turn(edit self) {
   if @opening() is some(exchange) { @spread_crack(exchange) }
 }
 
-// A claim can't call a function that edits, so this is `play` for the proofs.
-fn Conversation.played(self, move: Move) -> Conversation {
-  var after = copy self
-  after.play(move)
-  after
-}
-
-pub proof fn move_stays_in_bounds(before: Conversation, move: Move, after: Conversation) {
-  require is_step(before, move, after)
+pub proof fn move_stays_in_bounds(before: Conversation, move: Move, rules: Rules) {
+  spec after = before.played(move, rules)
 
   // A move that's refused changes nothing, and none changes the apology.
   claim before.allows(move) or identical(after, before)

@@ -26,8 +26,8 @@ fn Conversation.buy_hint(edit self) {
   @hint = @keyboard.rescues.get(@place())
 }
 
-pub proof fn only_help_uses_battery(before: Conversation, move: Move, after: Conversation) {
-  require is_step(before, move, after)
+pub proof fn only_help_uses_battery(before: Conversation, move: Move, rules: Rules) {
+  spec after = before.played(move, rules)
 
   // You get the help that you pay for, and sending or leaving is free.
   claim if before.allows(move) {

@@ -31,8 +31,8 @@ fn Conversation.spread_crack(edit self, exchange: Exchange) {
   @casualties.push(@keyboard.dead[already_dead..])
 }
 
-pub proof fn every_death_is_listed(before: Conversation, move: Move, after: Conversation) {
-  require is_step(before, move, after)
+pub proof fn every_death_is_listed(before: Conversation, move: Move, rules: Rules) {
+  spec after = before.played(move, rules)
 
   // No dead key comes back to life.
   claim every victim in before.keyboard.dead { after.keyboard.dead.has(victim) }

@@ -73,12 +73,8 @@ pub fn Conversation.hindsight(self, word: SentWord) -> Spelling? {
   @keyboard.rescue_for(word.reading.meant)
 }
 
-pub proof fn wrong_words_are_offered_in_order(
-  before: Conversation,
-  move: Move,
-  after: Conversation,
-) {
-  require is_step(before, move, after)
+pub proof fn offers_come_in_order(before: Conversation, move: Move, rules: Rules) {
+  spec after = before.played(move, rules)
 
   spec offered = before.offer()
 

@@ -36,16 +36,16 @@ pub fn Conversation.outbox(self) -> List<SentWord> {
   words
 }
 
-pub proof fn nothing_is_unsent(before: Conversation, move: Move, after: Conversation) {
-  require is_step(before, move, after)
+pub proof fn nothing_is_unsent(before: Conversation, move: Move, rules: Rules) {
+  spec after = before.played(move, rules)
   claim after.originals.size >= before.originals.size
     and after.originals[..before.originals.size] == before.originals
   claim after.follow_ups.size >= before.follow_ups.size
     and after.follow_ups[..before.follow_ups.size] == before.follow_ups
 }
 
-pub proof fn correction_goes_out(before: Conversation, move: Move, after: Conversation) {
-  require is_step(before, move, after)
+pub proof fn correction_goes_out(before: Conversation, move: Move, rules: Rules) {
+  spec after = before.played(move, rules)
 
   // The correction goes out whether or not it's right, and depends only on the keystrokes and
   // the history. It's a follow-up just if a word was on offer. No other move sends a word or

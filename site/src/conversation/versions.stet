@@ -73,8 +73,6 @@ fn Conversation.play_without_follow_ups(edit self, move: Move) {
 
 // A word is sent as in `play`, but for the step that wears out a key.
 pub fn Conversation.play_without_wear(edit self, move: Move) {
-  claim @follow_ups.get(old @follow_ups.size)?.worn_out is none
-
   if move is :send(typed) and @allows(move) {
     @send(@read(typed))
     @end_turn()
@@ -83,14 +81,22 @@ pub fn Conversation.play_without_wear(edit self, move: Move) {
   }
 }
 
-fn Conversation.played_without_wear(self, move: Move) -> Conversation {
+// What the other parts prove of a move, they prove under both of these, so it holds in an old save
+// too. The first version needs no case, since it only strings such moves together.
+type Rules = without_wear | with_wear
+
+// A claim can't call a function that edits, so this makes the move for it, on a copy.
+fn Conversation.played(self, move: Move, rules: Rules) -> Conversation {
   var after = copy self
-  after.play_without_wear(move)
+  match rules {
+    :without_wear => after.play_without_wear(move)
+    :with_wear => after.play(move)
+  }
+
   after
 }
 
-// Whether `move` takes a conversation from `before` to `after`. Every version's moves are made of
-// such steps, so what the other parts prove of a step holds in an old save too.
-spec fn is_step(before: Conversation, move: Move, after: Conversation) -> Bool {
-  identical(after, before.played(move)) or identical(after, before.played_without_wear(move))
+pub proof fn older_move_wears_nothing_out(before: Conversation, move: Move) {
+  spec after = before.played(move, :without_wear)
+  claim after.follow_ups.get(before.follow_ups.size)?.worn_out is none
 }

@@ -29,6 +29,10 @@ fn Conversation.wear_out_key(edit self) {
   latest = @follow_ups.size - 1
   pressed = keystrokes(@follow_ups, @follow_ups[latest].place)
   @follow_ups[latest].worn_out = @keyboard.wear_out(pressed)
+  prove @follow_ups[..latest] == old @follow_ups[..latest]
+  prove @follow_ups == @follow_ups[..latest] + [@follow_ups[latest]]
+  prove old @follow_ups == @follow_ups[..latest] + [old @follow_ups[latest]]
+  prove pressed == @pressed_for(@follow_ups[latest].place)
 }
 
 // The keys that were pressed in the tries so far at the word at `place`.
@@ -48,7 +52,7 @@ spec fn Conversation.pressed_for(self, place: Size) -> [Key] {
 // A wrong third follow-up wears out the key that its three tries have worn most, of those that can
 // be spared, unless it ends the conversation. No other move wears one out.
 pub proof fn last_miss_wears_out_key(before: Conversation, move: Move) {
-  spec after = before.played(move)
+  spec after = before.played(move, :with_wear)
   claim if after.follow_ups.get(before.follow_ups.size) is some(latest) {
     if latest.stars == 3 and not latest.reading.is_right() and after.next_word() is not none {
       before.keyboard.is_next_to_wear(latest.worn_out, after.pressed_for(latest.place))
@@ -60,8 +64,8 @@ pub proof fn last_miss_wears_out_key(before: Conversation, move: Move) {
 
 // A key is said to be at stake before every third try that doesn't end the conversation, and before
 // no other word. You never lose one without that warning.
-pub proof fn wear_is_warned_of(before: Conversation, move: Move, after: Conversation) {
-  require is_step(before, move, after)
+pub proof fn wear_is_warned_of(before: Conversation, move: Move, rules: Rules) {
+  spec after = before.played(move, rules)
   claim if move is :send(_) and before.allows(move) {
     before.is_key_at_stake()
       == (before.offer() is not none and before.tries_used() == 2 and after.next_word() is not none)
