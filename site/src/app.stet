@@ -6,7 +6,7 @@ import widgets/toasts
 
 import ./contacts { Contacts }
 import ./game
-import ./keypad
+import ./input
 import ./outro { BrowserCopier, Copier }
 import ./phone { Phone }
 import ./shield { Shield }
@@ -17,7 +17,7 @@ const config = site.Config { base: "./" }
 with Copier = BrowserCopier {}
 
 view Page() {
-  <main on.keydown={keypad.hear(event)} on.mousedown={keypad.hear_click(event)}>
+  <main on.keydown={input.hear_key(event)} on.mousedown={input.hear_click(event)}>
     <header>
       <h1>"Sorry for the " <span class="typo">"Typos"</span></h1>
       <p class="pitch">"Six people deserve an apology. Your phone has dead keys, and opinions."</p>

@@ -2,16 +2,12 @@
 import ./aim { AimInBrief }
 import ./conversation { Reading, max_tries }
 import ./game
+import ./input
 import ./keys { Spelling, written }
 import ./misspellings
 import ./temper
 import ./thread { Words }
 import ./transcript
-
-const double_press_ms = 500.0
-
-// The time stamp of the press that last left a word.
-var left_at: F64? = none
 
 pub view Composer(meant: Spelling) {
   live lookalikes =
@@ -34,12 +30,11 @@ pub view Composer(meant: Spelling) {
     <div class="entry">
       <div
         class="draft"
-        id="draft"
+        id={input.draft_id}
         role="group"
         aria-label={if @offer is none { "Your message" } else { "Your follow-up" }}
         tabindex="-1"
-        on.keydown.space={event.prevent_default()}
-        on.keydown.enter={game.send()}
+        on.keydown={input.hear_key_in_draft(event)}
       >
         <Words message={transcript.unfinished_message(game.chat)}/>
         if @offer is not none { <b>{"*".repeat(game.chat.tries_used() + 1)}</b> }
@@ -47,24 +42,11 @@ pub view Composer(meant: Spelling) {
         if game.typed.is_empty() { <span class="nudge">{nudge(meant)}</span> }
       </div>
       if @offer is not none {
-        <button class="leave" on.click={leave(event)}>"Leave it"</button>
+        <button class="leave" on.click={input.press_leave(event)}>"Leave it"</button>
       }
     </div>
     <AimInBrief meant={meant}/>
   </div>
-}
-
-fn leave(press: PointerEvent) {
-  // The second half of a double press would give up a word that hasn't been seen on offer. It's
-  // timed by its stamp, since it may have had to wait while the first was worked out.
-  is_double = @left_at is some(earlier) and press.time_stamp - earlier < double_press_ms
-  if not is_double {
-    game.leave()
-    @left_at = press.time_stamp
-  }
-
-  // Otherwise Enter or Space would leave the next word too.
-  if not game.is_over { Window.focus("draft") }
 }
 
 fn nudge(meant: Spelling) -> Text {

@@ -1,69 +1,18 @@
-// The keys on the screen, and the real ones that work them.
-import browser
+// The keys on the screen.
 import icons { Icon }
 
 import ./conversation { hint_drain, peek_drain }
 import ./cracks { Cracks }
 import ./game
+import ./input
 import ./keys { Key, distance }
 import ./nearness { missing_cost }
-
-// The key that was just pressed, which lights up or, if it's dead, rattles.
-var struck: Key? = none
-
-// What was last clicked or tapped, unless the keyboard has moved the focus since. The focus's own
-// events can't tell, since a browser also hands it back after a dialog or a visit to another tab.
-var clicked: Node? = none
 
 // The letter to aim for next. The keys round it show their distances if it's dead.
 live target: Key? = if game.meant is some(meant) {
   nearness.next_letter(game.typed, meant)
 } else {
   none
-}
-
-action strike(letter: Key) {
-  restart if running
-
-  game.press(letter)
-  @struck = letter
-  await sleep(200ms)
-  @struck = none
-}
-
-pub fn hear_click(event: PointerEvent) {
-  @clicked = browser.event_of(event.handle)?.target?.as<Node>()
-}
-
-// Someone who has tabbed to a button expects Space to press it. A click gives a button the focus
-// too, but whoever clicked it still expects Space to send.
-fn is_on_tabbed_button() -> Bool {
-  button = document.query_selector("button:focus") else return false
-  last = @clicked else return true
-
-  // If what was clicked has gone, as Got it does, the focus was only handed on.
-  last.is_connected and not button.contains(last)
-}
-
-pub fn hear(event: KeyEvent) {
-  if event.ctrl or event.meta or event.alt or game.is_over { return }
-  match event.key {
-    "Tab" => {
-      @clicked = none
-      return
-    }
-    "Backspace" => game.erase()
-    "?" => game.peek()
-    // With nothing to send, Space is left to press whichever button has the focus.
-    " " if not game.typed.is_empty() and not is_on_tabbed_button() => game.send()
-    else => strike(Key.from_name(event.key.lower_ascii()) else return)
-  }
-
-  event.prevent_default()
-
-  // Otherwise Enter or a second Space would press the last button that was clicked.
-  if not game.is_over { Window.focus("draft") }
-  @clicked = none
 }
 
 pub view Keypad() {
@@ -109,11 +58,11 @@ view LetterKey(letter: Key) {
     class="plain key"
     class.dead={is_dead}
     class.target={@target == letter}
-    class.struck={@struck == letter}
+    class.struck={input.struck == letter}
     style.grid-row="{letter.row + 1}"
     style.grid-column="{letter.column + 1} / span 2"
     aria-label={if is_dead { "{letter.name}, dead" } else { letter.name }}
-    on.click={strike(letter)}
+    on.click={input.strike(letter)}
   >
     <span class="letter">{letter.name}</span>
     if @target is some(target) and game.dead.has(target) and not is_dead {
