@@ -12,7 +12,6 @@ header { display: flex; flex-direction: column; gap: 16px; padding-top: 14px }
 h1 { margin: 0 10px 6px; font: 700 2.9rem/1 var(--font-heading); letter-spacing: -0.02em }
 h1 .typo { text-decoration-thickness: 0.05em }
 .pitch { margin: 0 10px; color: var(--muted-foreground) }
-.help { align-self: start }
 
 .stage { display: grid; grid-template-columns: 410px minmax(0, 1fr); align-items: start; gap: 32px; margin: 0; padding: 0 }
 
@@ -21,7 +20,6 @@ h1 .typo { text-decoration-thickness: 0.05em }
   header { display: grid; grid-template-columns: 1fr auto; align-items: center; gap: 2px; padding: 0 }
   h1 { margin: 0 4px; font-size: 1.4rem }
   .pitch { display: none }
-  .help { grid-area: 1 / 2 }
   .stage { gap: 16px }
 }
 

@@ -1,9 +1,8 @@
 // The panels beside the phone, which show how its autocorrect thinks.
 import ./aim { Aim }
-import ./conversation { SentWord, full_battery, hint_drain, max_tries, peek_drain }
-import ./dictionary
+import ./conversation { SentWord }
 import ./game
-import ./nearness { extra_cost, missing_cost }
+import ./how_to_play { Instructions }
 import ./ranking { Ranking }
 import ./report { Report }
 
@@ -36,35 +35,4 @@ view Correction(word: SentWord) {
   }
 
   <Ranking reading={word.reading} heading={heading} hindsight={game.chat.hindsight(word)}/>
-}
-
-pub view Instructions() {
-  <p class="eyebrow">"How to play"</p>
-  <h2>"Make the right mistakes"</h2>
-  <p>
-    "Some keys are dead, so type something close and press space. "
-    "The phone swaps it for the built-in word that costs least, and sends that, right or wrong."
-  </p>
-  <ul class="prices">
-    <li><b>"1"</b> " for each key you’re off by"</li>
-    <li><b>{missing_cost}</b> " for a missing letter"</li>
-    <li><b>{extra_cost}</b> " for an extra letter"</li>
-  </ul>
-  <p>
-    "A tie goes to the word you used most recently, and then to the alphabet. "
-    "You’re warned of the likeliest lookalikes, but the phone knows {dictionary.words.size.with_commas()} words."
-  </p>
-  <p>
-    "Once a message is out, you get {max_tries} tries to " <b>"follow up"</b>
-    " each wrong word, as in “*cake”, through the same autocorrect. "
-    "A right one wins back the degrees that the wrong word added, but a wrong one adds its own for good. "
-    "Miss all {max_tries}, and you may wear out a key that you pressed, the most hammered first. "
-    <b>"Leave it"</b>
-    " gives the word up. You’re only forgiven if every word was right the first time."
-  </p>
-  <p>
-    "Not sure? You have {full_battery}% battery to spare. "
-    <b>"Peek"</b> " shows what would be sent for {peek_drain}%, and "
-    <b>"Hint"</b> " gives you a winning typo for {hint_drain}%. There always is one."
-  </p>
 }
