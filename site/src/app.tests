@@ -1,8 +1,31 @@
-import test_tabs { css, open_tab }
+import test_tabs { css, open_tab, wait }
 
 import ./playing { clumsy, first_fourteen, key_in, the_goat }
 
 with test_tabs
+
+test "the example in README.md runs as shown" {
+  set_time_limit(120s)
+  tab = open_tab("/")
+  expect tab.texts(css(".degrees, .script")) == ["60°", "sorry i ate your cake"]
+  expect tab.is_visible("Your E, S and I keys died.")
+  for (typed, degrees) in [
+    ("aorry", 68), ("o", 64), ("atw", 60), ("your", 56), ("cakw", 52), ("xorry", 44),
+  ] {
+    key_in(tab, "{typed} ")
+    expect tab.texts(css(".degrees")) == ["{degrees}°"]
+  }
+
+  wait(10s)
+  expect tab.texts(css(".thread li"))[3..] == [
+    "worry i ate your cake",
+    "“worry”? Are you typing with your mouth full?",
+    "*sorry",
+    "Oh. “sorry.” Yeah, that makes more sense.",
+    "It had my NAME on it.",
+    "Your U key died.",
+  ]
+}
 
 test "the page fits a real phone, with the whole keyboard in view" {
   set_time_limit(120s)
