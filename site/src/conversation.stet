@@ -1,4 +1,5 @@
-// One attempt at an apology, played a word at a time.
+// One attempt at an apology, played a word at a time. This file has what a conversation holds, the
+// claims that always hold of it, and the order of a move's steps. Each rule is in one of the parts.
 import json { Json }
 import random
 
@@ -186,7 +187,7 @@ fn Conversation.end_turn(edit self) {
   if @opening() is some(exchange) { @spread_crack(exchange) }
 }
 
-pub proof fn move_stays_in_bounds(before: Conversation, move: Move, rules: Rules) {
+pub proof fn move_is_at_most_one_turn(before: Conversation, move: Move, rules: Rules) {
   spec after = before.played(move, rules)
 
   // A move that's refused changes nothing, and none changes the apology.

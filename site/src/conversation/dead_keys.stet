@@ -1,8 +1,8 @@
 // The keys that die as each message begins. `keyboard` decides which of them can be spared.
 part of conversation
 
-// The exchange whose message is about to begin, if one is. None is in the middle of a message, or
-// while a word of the last one is on offer.
+// The exchange whose message is about to begin, if one is. That's only between messages, once no
+// word of the last one is on offer.
 fn Conversation.opening(self) -> Exchange? {
   claim if result is not none { @offer() is none }
 

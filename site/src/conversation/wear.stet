@@ -29,6 +29,8 @@ fn Conversation.wear_out_key(edit self) {
   latest = @follow_ups.size - 1
   pressed = keystrokes(@follow_ups, @follow_ups[latest].place)
   @follow_ups[latest].worn_out = @keyboard.wear_out(pressed)
+
+  // Noting the key on the latest try leaves the keystrokes of all three as they were.
   prove @follow_ups[..latest] == old @follow_ups[..latest]
   prove @follow_ups == @follow_ups[..latest] + [@follow_ups[latest]]
   prove old @follow_ups == @follow_ups[..latest] + [old @follow_ups[latest]]
